@@ -1,0 +1,3 @@
+# Restricted key issue register
+
+An HTTP service in which a locksmith shop records the restricted keys that it copies.

@@ -1,0 +1,9 @@
+// Who may do what. Handlers don't test the caller themselves.
+import error
+import server/saved_state { Tx }
+import ./state { locksmith_role }
+
+// For a change that's about no building yet.
+pub fn permit_locksmith(tx: Tx) {
+  if tx.role < locksmith_role { fail error.forbidden(code: "not_allowed") }
+}

@@ -1,0 +1,27 @@
+import server/scenarios { anonymous }
+import ./scenes { log_in, refusal, register_building, sign_up, with_server }
+
+with scenarios
+
+test "the shop registers a building, and nobody else can" {
+  with_server(() => {
+    (manager, olga) = (log_in("manager"), sign_up("olga"))
+    expect register_building(anonymous(), "Mill House", "olga").status() == 401
+    expect register_building(olga, "Mill House", "olga").status() == 403
+    expect refusal(register_building(manager, "Mill House", "nobody")) == "404 no_such_account"
+
+    building = register_building(manager, "Mill House", "OLGA")
+    expect building.status() == 201 and building.text_at("owner.name") == "olga"
+  })
+}
+
+test "a name is one line of up to 200 characters" {
+  with_server(() => {
+    manager = log_in("manager")
+    for name in ["", " \u{a0}", "a\nb", "é".repeat(201)] {
+      expect register_building(manager, name, "manager").status() == 400
+    }
+
+    expect register_building(manager, "é".repeat(200), "manager").status() == 201
+  })
+}

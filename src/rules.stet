@@ -1,0 +1,20 @@
+// What every change has to obey, whichever route makes it. A change that breaks a rule saves
+// nothing. Routes refuse with their own 4xx first, and `proved require` shows that they always do.
+part of state
+
+pub State is saved_state.Stored {
+  keeps_members = true
+
+  fn rules(before: State, after: State, edit tx: Tx) {
+    // A new table won't compile until it's listed here. Give it a rule too.
+    State { buildings } = after
+    is_locksmith = tx.role >= locksmith_role
+
+    buildings_stay =
+      buildings.all_changes(before.buildings, (_, was, _) => { was is none and is_locksmith })
+
+    kept_buildings_stay =
+      tx.keeps_rule("a locksmith registers a building, and it keeps its owner", buildings_stay)
+    proved require kept_buildings_stay
+  }
+}

@@ -1,0 +1,31 @@
+// The stored data. Rows are kept in memory, and each change is synced to disk before its response
+// is sent.
+part rules
+
+import json { Json }
+import unicode
+import server/saved_state { Tx }
+import server/store
+
+// Roles in the shop. Every other account has role 0, and a manager is also a locksmith.
+pub const locksmith_role = 1
+pub const manager_role = 2
+
+pub type Name = Text where is_name(it), "must be 1 to 200 characters, on one line"
+
+fn is_name(text: Str) -> Bool {
+  not unicode.trim(text).is_empty()
+    and text.char_count() <= 200
+    and not text.chars.any(char => char.is_unsafe_to_print())
+}
+
+// An account. It's never renamed or removed, so a row can keep its name.
+pub data Person is Json { id: Text, name: Text }
+
+// A building has one set of locks.
+pub data Building { name: Name, owner: Person }
+
+pub type State { pub buildings: store.Table<Text, Building> = store.Table() }
+pub State is store.Tables
+
+pub const database = saved_state.Database<State>.new()

@@ -1,0 +1,29 @@
+// These tests break each rule in rules.stet on purpose. The routes never do, so nothing else would
+// notice if a rule were weakened or removed.
+
+fn person(id: Str) -> Person { Person { id, name: id } }
+
+// Olga owns the mill.
+fn sample() -> State {
+  var state = State {}
+  state.buildings.put("mill", Building { name: "Mill", owner: person("olga") })
+  state
+}
+
+// Returns whether the rules let `user` make this edit to the sample. Lou is a locksmith.
+fn is_allowed(user: Str, make_edit: fn(edit State)) -> Bool {
+  before = sample()
+  role = if user == "lou" { locksmith_role } else { 0 }
+  var after = copy before, tx = saved_state.fake_tx(user, Moment.epoch(), role)
+  make_edit(edit after)
+  saved_state.run_rules(before, after, edit tx)
+  tx.broken_rule is none
+}
+
+test "a locksmith registers a building, and it keeps its owner" {
+  building = Building { name: "Barn", owner: person("eve") }
+  expect is_allowed("lou", state => state.buildings.put("barn", building))
+  expect not is_allowed("eve", state => state.buildings.put("barn", building))
+  expect not is_allowed("lou", state => state.buildings.put("mill", building))
+  expect not is_allowed("lou", state => state.buildings.remove("mill"))
+}
