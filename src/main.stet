@@ -12,10 +12,12 @@ import server/members
 import server/saved_state
 import ./accounts
 import ./buildings
+import ./locksmiths
 import ./state { database, locksmith_role, manager_role }
 
 fn add_routes(edit router: http.Router<Text>) {
   accounts.add_routes(edit router)
+  locksmiths.add_routes(edit router)
   buildings.add_routes(edit router)
   router.health("/healthz", () => true)
 }

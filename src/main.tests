@@ -3,14 +3,19 @@
 import server/access_test { Customer }
 import server/request_search
 import server/scenarios
-import ./scenes { log_in, register_building, sign_up, with_server }
+import ./scenes { log_in, new_locksmith, register_building, sign_up, with_server }
 
 // A customer is a building's people. The shop serves every customer.
 fn set_up_customer(name: Str) -> Customer {
-  manager = log_in("manager")
+  (manager, locksmith) = (log_in("manager"), new_locksmith("{name}-locksmith"))
+  _ = (sign_up("{name}-former"), manager.delete("/locksmiths/{name}-former"))
   owner = sign_up(name)
-  _ = register_building(manager, "{name} House", name)
-  Customer { people: [owner], staff: [manager], staff_only: ["POST /buildings"] }
+  _ = register_building(locksmith, "{name} House", name)
+  Customer {
+    people: [owner],
+    staff: [manager, locksmith],
+    staff_only: ["/accounts", "/locksmiths/*", "POST /buildings"],
+  }
 }
 
 test "each route keeps customers apart" with scenarios {

@@ -17,6 +17,12 @@ pub fn log_in(name: Str) -> TestClient {
     .with_login(anonymous().post("/login", "name={name}&password={name}+password", :form))
 }
 
+pub fn new_locksmith(name: Str) -> TestClient {
+  locksmith = sign_up(name)
+  expect log_in("manager").put("/locksmiths/{name}", "").status() == 204
+  locksmith
+}
+
 // The status and the error's code, as in "409 limit_reached".
 pub fn refusal(reply: Reply) -> Text { "{reply.status()} {reply.text_at("error")}" }
 
