@@ -2,13 +2,56 @@
 import error
 import server/http
 import server/saved_state { Tx }
-import ./state { locksmith_role, manager_role }
+import ./state { locksmith_role, manager_role, State }
+
+// What someone is to a building. One person may be several of these.
+type Part = locksmith | owner | signatory
+
+pub type Action = see | appoint
+
+table may(part: Part, action: Action) -> Bool {
+  _      | :see     => true
+  :owner | :appoint => true
+  _      | _        => false
+}
+
+pub fn permit_read(state: State, caller: http.SignedIn<Text>, building: Str) {
+  permit(state, caller.id, caller.role, building, :see)
+}
+
+pub fn permit_change(state: State, tx: Tx, building: Str, action: Action) {
+  permit(state, tx.user_id, tx.role, building, action)
+}
+
+// Someone who has no part in the building gets 404, as if it didn't exist.
+fn permit(state: State, user_id: Str, role: Int, building: Str, action: Action) {
+  claim if action is :see {
+    succeeds
+      == (state.buildings.row(building) is some(row)
+        and (role >= locksmith_role
+          or row.owner.id == user_id
+          or state.signatories.row((building, user_id)) is not none))
+  }
+
+  owner = error.found(state.buildings.get(building)).owner
+  is_locksmith = role >= locksmith_role
+  is_owner = owner.id == user_id
+  is_signatory = state.signatories.has((building, user_id))
+  if not (is_locksmith or is_owner or is_signatory) { fail error.not_found() }
+
+  is_allowed = (is_locksmith and may(:locksmith, action))
+    or (is_owner and may(:owner, action))
+    or (is_signatory and may(:signatory, action))
+  if not is_allowed { fail not_allowed() }
+}
 
 // For a change that's about no building yet.
 pub fn permit_locksmith(tx: Tx) {
-  if tx.role < locksmith_role { fail error.forbidden(code: "not_allowed") }
+  if tx.role < locksmith_role { fail not_allowed() }
 }
 
 pub fn permit_manager(caller: http.Staff<Text>) {
-  if caller.role < manager_role { fail error.forbidden(code: "not_allowed") }
+  if caller.role < manager_role { fail not_allowed() }
 }
+
+fn not_allowed() -> error.Error { error.forbidden("You may not do that.", code: "not_allowed") }

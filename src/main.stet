@@ -13,12 +13,14 @@ import server/saved_state
 import ./accounts
 import ./buildings
 import ./locksmiths
+import ./signatories
 import ./state { database, locksmith_role, manager_role }
 
 fn add_routes(edit router: http.Router<Text>) {
   accounts.add_routes(edit router)
   locksmiths.add_routes(edit router)
   buildings.add_routes(edit router)
+  signatories.add_routes(edit router)
   router.health("/healthz", () => true)
 }
 

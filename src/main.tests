@@ -3,24 +3,37 @@
 import server/access_test { Customer }
 import server/request_search
 import server/scenarios
-import ./scenes { log_in, new_locksmith, register_building, sign_up, with_server }
+import ./scenes { log_in, new_site, sign_up, with_server }
 
 // A customer is a building's people. The shop serves every customer.
 fn set_up_customer(name: Str) -> Customer {
-  (manager, locksmith) = (log_in("manager"), new_locksmith("{name}-locksmith"))
+  (manager, site) = (log_in("manager"), new_site(name))
   _ = (sign_up("{name}-former"), manager.delete("/locksmiths/{name}-former"))
-  owner = sign_up(name)
-  _ = register_building(locksmith, "{name} House", name)
+  _ = (site.appoint("{name}-former"), site.remove("{name}-former"))
+
+  spare = sign_up("{name}-spare")
+  _ = site.appoint(spare.name)
+  removal = site.owner.new_request("DELETE", "{site.path()}/signatories/{spare.name}", "")
   Customer {
-    people: [owner],
-    staff: [manager, locksmith],
+    people: [site.owner, site.signatory],
+    staff: [manager, site.locksmith],
     staff_only: ["/accounts", "/locksmiths/*", "POST /buildings"],
+    refused: [(site.signatory, "PUT DELETE /buildings/:id/signatories/*")],
+    leavers: [(spare, removal)],
   }
 }
 
 test "each route keeps customers apart" with scenarios {
   set_time_limit(5m)
-  access_test.run(with_server, set_up_customer)
+
+  access_test.run(with_server, set_up_customer, [
+    // An owner may appoint any account, since one person can sign for several owners.
+    :shared_input("PUT /buildings/:id/signatories/:name", "name"),
+    :shared_input("DELETE /buildings/:id/signatories/:name", "name"),
+    // The test would hire a removed signatory, who'd then rightly see every building.
+    // locksmiths.tests checks who may use this route.
+    :untested("PUT /locksmiths/:name"),
+  ])
 }
 
 // This fails if a generated request breaks a rule in rules.stet, causes a panic or gets a 500.

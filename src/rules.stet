@@ -7,7 +7,7 @@ pub State is saved_state.Stored {
 
   fn rules(before: State, after: State, edit tx: Tx) {
     // A new table won't compile until it's listed here. Give it a rule too.
-    State { buildings } = after
+    State { buildings, signatories } = after
     is_locksmith = tx.role >= locksmith_role
 
     buildings_stay =
@@ -16,5 +16,18 @@ pub State is saved_state.Stored {
     kept_buildings_stay =
       tx.keeps_rule("a locksmith registers a building, and it keeps its owner", buildings_stay)
     proved require kept_buildings_stay
+
+    owner_appoints = signatories.all_changes(before.signatories, ((building, _), _, _) => {
+      before.is_owner(building, tx.user_id)
+    })
+
+    kept_owner_appoints = tx.keeps_rule("only the owner appoints and removes", owner_appoints)
+    proved require kept_owner_appoints
   }
+}
+
+// The rules share no helper with the routes, so that one slip can't change both.
+
+fn State.is_owner(self, building: Str, user_id: Str) -> Bool {
+  @buildings.get(building) is some(row) and row.owner.id == user_id
 }

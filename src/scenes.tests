@@ -29,3 +29,19 @@ pub fn refusal(reply: Reply) -> Text { "{reply.status()} {reply.text_at("error")
 pub fn register_building(by: TestClient, name: Str, owner: Str) -> Reply {
   by.post("/buildings", json.object().put("name", name).put("owner", owner).finish())
 }
+
+// A building, and a person in each part. They're called NAME-owner, NAME-signatory and so on.
+pub data Site { id: Text, owner: TestClient, signatory: TestClient, locksmith: TestClient }
+
+pub fn new_site(name: Str) -> Site {
+  (owner, signatory) = (sign_up("{name}-owner"), sign_up("{name}-signatory"))
+  locksmith = new_locksmith("{name}-locksmith")
+  id = register_building(locksmith, "{name} House", owner.name).text_at("id")
+  site = Site { id, owner, signatory, locksmith }
+  expect site.appoint(signatory.name).status() == 204
+  site
+}
+
+pub fn Site.path(self) -> Text { "/buildings/{@id}" }
+pub fn Site.appoint(self, name: Str) -> Reply { @owner.put("{@path()}/signatories/{name}", "") }
+pub fn Site.remove(self, name: Str) -> Reply { @owner.delete("{@path()}/signatories/{name}") }

@@ -25,7 +25,15 @@ pub data Person is Json { id: Text, name: Text }
 // A building has one set of locks.
 pub data Building { name: Name, owner: Person }
 
-pub type State { pub buildings: store.Table<Text, Building> = store.Table() }
+// Someone's time as a signatory. If they're removed and appointed again, it gets a new `id`.
+pub data Appointment { id: Text, name: Text, since: Moment }
+
+pub type State {
+  pub buildings: store.Table<Text, Building> = store.Table(),
+  // By building and account. It has only those who are signatories now.
+  pub signatories: store.Table<(Text, Text), Appointment> = store.Table(),
+}
+
 pub State is store.Tables
 
 pub const database = saved_state.Database<State>.new()

@@ -3,10 +3,15 @@
 
 fn person(id: Str) -> Person { Person { id, name: id } }
 
-// Olga owns the mill.
+fn appointment(id: Str) -> Appointment {
+  Appointment { id, name: "someone", since: Moment.epoch() }
+}
+
+// Olga owns the mill, and Sam signs for it.
 fn sample() -> State {
   var state = State {}
   state.buildings.put("mill", Building { name: "Mill", owner: person("olga") })
+  state.signatories.put(("mill", "sam"), appointment("first"))
   state
 }
 
@@ -26,4 +31,12 @@ test "a locksmith registers a building, and it keeps its owner" {
   expect not is_allowed("eve", state => state.buildings.put("barn", building))
   expect not is_allowed("lou", state => state.buildings.put("mill", building))
   expect not is_allowed("lou", state => state.buildings.remove("mill"))
+}
+
+test "only the owner appoints and removes" {
+  user = each("olga", "sam", "lou", "eve")
+  is_owner = user == "olga"
+  expect is_allowed(user, state => state.signatories.remove(("mill", "sam"))) == is_owner
+  expect is_allowed(user, state => state.signatories.put(("mill", "eve"), appointment("new")))
+    == is_owner
 }

@@ -1,0 +1,68 @@
+// An owner appoints and removes the people who may approve a building's keys.
+import error
+import json { Json }
+import server/http { Request, Response, SignedIn }
+import server/verbs { Verbs }
+import ./access
+import ./accounts
+import ./paging { Page }
+import ./state { Appointment, database }
+
+const max_per_building = 1_000
+
+pub fn add_routes(edit router: http.Router<Text>) {
+  router.read("GET /buildings/:id/signatories", list)
+  router.write("PUT /buildings/:id/signatories/:name", appoint)
+  router.write("DELETE /buildings/:id/signatories/:name", remove)
+}
+
+data SignatoryResponse is Json { id: Text, name: Text, since: Moment }
+
+fn list(
+  caller: SignedIn<Text>,
+  request: Request,
+  id: Str,
+  wanted: paging.Wanted,
+) -> Page<SignatoryResponse> {
+  database.read(request, state => {
+    access.permit_read(state, caller, id)
+    rows = state.signatories.all().under(id)
+    paging.of(rows.page(wanted.from, wanted.limit, ((_, person_id), appointment) => {
+      SignatoryResponse { id: person_id, name: appointment.name, since: appointment.since }
+    }))
+  })
+}
+
+// Appointing someone who's already a signatory changes nothing.
+fn appoint(caller: SignedIn<Text>, request: Request, id: Str, name: Str) -> Response {
+  database.write(request, caller, (state, tx) => {
+    access.permit_change(state, tx, id, :appoint)
+    person = accounts.person_named(tx, name)
+    if not state.signatories.has((id, person.id)) {
+      if state.signatories.count_under(id) >= max_per_building {
+        fail error.conflict("This building has too many signatories.", code: "too_many_signatories")
+      }
+
+      appointment = Appointment { id: tx.new_id(), name: person.name, since: tx.now }
+      state.signatories.insert((id, person.id), appointment)
+    }
+
+    http.empty(204)
+  })
+}
+
+// A name that isn't a signatory's is refused, so that a slip can't look like a removal.
+fn remove(caller: SignedIn<Text>, request: Request, id: Str, name: Str) -> Response {
+  database.write(request, caller, (state, tx) => {
+    access.permit_change(state, tx, id, :appoint)
+    person = accounts.person_named(tx, name)
+    if not state.signatories.has((id, person.id)) {
+      fail error.new(404, "They aren't a signatory of this building.", code: "not_a_signatory")
+    }
+
+    state.signatories.remove((id, person.id))
+    tx.withhold_stored_responses(person.id)
+    tx.allow_when_full()
+    http.empty(204)
+  })
+}

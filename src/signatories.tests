@@ -1,0 +1,39 @@
+import server/scenarios { wait }
+import ./scenes { new_site, refusal, sign_up, with_server }
+
+with scenarios
+
+test "a signatory sees the building from being appointed until being removed" {
+  with_server(() => {
+    (mill, tom) = (new_site("mill"), sign_up("tom"))
+    signatories = "{mill.path()}/signatories"
+    expect tom.get(signatories).status() == 404
+    expect mill.appoint("tom").status() == 204
+    expect tom.get(signatories).int_at("items.size") == 2
+    expect mill.remove("tom").status() == 204
+    expect tom.get(signatories).status() == 404
+    expect mill.owner.get(signatories).text_at("items.0.name") == "mill-signatory"
+    expect refusal(mill.remove("tom")) == "404 not_a_signatory"
+    expect refusal(mill.appoint("nobody")) == "404 no_such_account"
+  })
+}
+
+test "appointing a signatory again changes nothing" {
+  with_server(() => {
+    mill = new_site("mill")
+    listed = mill.owner.get("{mill.path()}/signatories").body
+    wait(1h)
+    expect mill.appoint("mill-signatory").status() == 204
+    expect mill.owner.get("{mill.path()}/signatories").body == listed
+  })
+}
+
+test "only the building's own owner appoints and removes" {
+  with_server(() => {
+    (mill, barn) = (new_site("mill"), new_site("barn"))
+    for (client, status) in [(mill.signatory, 403), (mill.locksmith, 403), (barn.owner, 404)] {
+      expect client.put("{mill.path()}/signatories/barn-owner", "").status() == status
+      expect client.delete("{mill.path()}/signatories/mill-signatory").status() == status
+    }
+  })
+}
