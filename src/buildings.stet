@@ -1,12 +1,20 @@
 // Buildings. A locksmith registers each one, since it's the shop that vouches for who owns it.
+import error
 import json { Json }
-import server/http { Created, Reply, Request, Response, Staff }
+import server/http { Created, Reply, Request, Response, SignedIn, Staff }
 import server/verbs { Verbs }
 import ./access
 import ./accounts
+import ./paging { Page }
 import ./state { Building, database, Name, Person }
 
-pub fn add_routes(edit router: http.Router<Text>) { router.write("POST /buildings", register) }
+pub fn add_routes(edit router: http.Router<Text>) {
+  router.write("POST /buildings", register)
+  router.read("GET /buildings", list_all)
+  router.read("GET /buildings/:id", show)
+  router.read("GET /me/owned", list_owned)
+  router.read("GET /me/signed-for", list_signed_for)
+}
 
 data BuildingResponse is Json { id: Text, name: Text, owner: Person }
 
@@ -23,5 +31,44 @@ fn register(caller: Staff<Text>, request: Request, new: NewBuilding) -> Response
     id = tx.new_id()
     state.buildings.insert(id, building)
     Created(response_for(id, building)).respond()
+  })
+}
+
+fn show(caller: SignedIn<Text>, request: Request, id: Str) -> BuildingResponse {
+  database.read(request, state => {
+    access.permit_read(state, caller, id)
+    response_for(id, error.found(state.buildings.get(id)))
+  })
+}
+
+fn list_all(_: Staff<Text>, request: Request, wanted: paging.Wanted) -> Page<BuildingResponse> {
+  database.read(request, state => {
+    rows = state.buildings.all()
+    paging.of(rows.page(wanted.from, wanted.limit, (id, building) => response_for(id, building)))
+  })
+}
+
+fn list_owned(
+  caller: SignedIn<Text>,
+  request: Request,
+  wanted: paging.Wanted,
+) -> Page<BuildingResponse> {
+  database.read(request, state => {
+    rows = state.buildings.all_with_key(it => it.owner, caller.id)
+    paging.of(rows.page(wanted.from, wanted.limit, (id, building) => response_for(id, building)))
+  })
+}
+
+fn list_signed_for(
+  caller: SignedIn<Text>,
+  request: Request,
+  wanted: paging.Wanted,
+) -> Page<BuildingResponse> {
+  database.read(request, state => {
+    rows = state.signatories.all_with_key(it => it.person, caller.id)
+    paging.of(rows.page(wanted.from, wanted.limit, ((id, _), _) => {
+      building = state.buildings.get(id) else panic("a building is never removed")
+      response_for(id, building)
+    }))
   })
 }

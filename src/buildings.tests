@@ -1,5 +1,5 @@
 import server/scenarios { anonymous }
-import ./scenes { log_in, refusal, register_building, sign_up, with_server }
+import ./scenes { log_in, new_site, refusal, register_building, sign_up, with_server }
 
 with scenarios
 
@@ -23,5 +23,24 @@ test "a name is one line of up to 200 characters" {
     }
 
     expect register_building(manager, "é".repeat(200), "manager").status() == 201
+  })
+}
+
+test "people find their own buildings, and the shop finds them all" {
+  with_server(() => {
+    (mill, barn) = (new_site("mill"), new_site("barn"))
+    _ = barn.appoint("mill-owner")
+    for (path, id) in [("/me/owned", mill.id), ("/me/signed-for", barn.id)] {
+      listed = mill.owner.get(path)
+      expect listed.int_at("items.size") == 1 and listed.text_at("items.0.id") == id
+    }
+
+    expect mill.signatory.get(mill.path()).text_at("name") == "mill House"
+    expect mill.signatory.get(barn.path()).status() == 404
+    expect mill.owner.get("/buildings").status() == 403
+
+    first = mill.locksmith.get("/buildings?limit=1")
+    second = mill.locksmith.get("/buildings?limit=1&from={first.text_at("next")}")
+    expect first.text_at("items.0.id") == mill.id and second.text_at("items.0.id") == barn.id
   })
 }

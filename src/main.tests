@@ -17,7 +17,7 @@ fn set_up_customer(name: Str) -> Customer {
   Customer {
     people: [site.owner, site.signatory],
     staff: [manager, site.locksmith],
-    staff_only: ["/accounts", "/locksmiths/*", "POST /buildings"],
+    staff_only: ["/accounts", "/locksmiths/*", "/buildings"],
     refused: [(site.signatory, "PUT DELETE /buildings/:id/signatories/*")],
     leavers: [(spare, removal)],
   }

@@ -24,14 +24,25 @@ pub data Person is Json { id: Text, name: Text }
 
 // A building has one set of locks.
 pub data Building { name: Name, owner: Person }
+pub data BuildingIndexes { owner: store.Index<Text> }
+
+pub BuildingIndexes is store.Indexes<Text, Building> {
+  fn add_keys(edit self, _id: Text, building: Building) { @owner.add(building.owner.id) }
+}
 
 // Someone's time as a signatory. If they're removed and appointed again, it gets a new `id`.
 pub data Appointment { id: Text, name: Text, since: Moment }
+pub data SignatoryIndexes { person: store.Index<Text> }
+
+pub SignatoryIndexes is store.Indexes<(Text, Text), Appointment> {
+  fn add_keys(edit self, key: (Text, Text), _appointment: Appointment) { @person.add(key.1) }
+}
 
 pub type State {
-  pub buildings: store.Table<Text, Building> = store.Table(),
+  pub buildings: store.Table<Text, Building, store.InMemory, BuildingIndexes> = store.Table(),
   // By building and account. It has only those who are signatories now.
-  pub signatories: store.Table<(Text, Text), Appointment> = store.Table(),
+  pub signatories: store.Table<(Text, Text), Appointment, store.InMemory, SignatoryIndexes> =
+    store.Table(),
 }
 
 pub State is store.Tables
