@@ -13,6 +13,7 @@ import server/saved_state
 import ./accounts
 import ./buildings
 import ./locksmiths
+import ./patterns
 import ./signatories
 import ./state { database, locksmith_role, manager_role }
 
@@ -21,6 +22,7 @@ fn add_routes(edit router: http.Router<Text>) {
   locksmiths.add_routes(edit router)
   buildings.add_routes(edit router)
   signatories.add_routes(edit router)
+  patterns.add_routes(edit router)
   router.health("/healthz", () => true)
 }
 

@@ -17,8 +17,8 @@ fn set_up_customer(name: Str) -> Customer {
   Customer {
     people: [site.owner, site.signatory],
     staff: [manager, site.locksmith],
-    staff_only: ["/accounts", "/locksmiths/*", "/buildings"],
-    refused: [(site.signatory, "PUT DELETE /buildings/:id/signatories/*")],
+    staff_only: ["/accounts", "/locksmiths/*", "/buildings", "POST /buildings/:id/patterns"],
+    refused: [(site.signatory, "PUT DELETE /buildings/:id/signatories/* /patterns/*")],
     leavers: [(spare, removal)],
   }
 }

@@ -7,7 +7,7 @@ pub State is saved_state.Stored {
 
   fn rules(before: State, after: State, edit tx: Tx) {
     // A new table won't compile until it's listed here. Give it a rule too.
-    State { buildings, signatories } = after
+    State { buildings, signatories, patterns } = after
     is_locksmith = tx.role >= locksmith_role
 
     buildings_stay =
@@ -23,6 +23,19 @@ pub State is saved_state.Stored {
 
     kept_owner_appoints = tx.keeps_rule("only the owner appoints and removes", owner_appoints)
     proved require kept_owner_appoints
+
+    owner_sets_limits = patterns.all_changes(before.patterns, (_, was, now) => match (was, now) {
+      (_, none) => false
+      (none, some(added)) => is_locksmith and added.limit == 0 and buildings.has(added.building)
+      (some(earlier), some(later)) =>
+        later.building == earlier.building and before.is_owner(earlier.building, tx.user_id)
+    })
+
+    kept_owner_sets_limits = tx.keeps_rule(
+      "a pattern stays with its building, whose owner sets its limit",
+      owner_sets_limits,
+    )
+    proved require kept_owner_sets_limits
   }
 }
 

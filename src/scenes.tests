@@ -30,18 +30,35 @@ pub fn register_building(by: TestClient, name: Str, owner: Str) -> Reply {
   by.post("/buildings", json.object().put("name", name).put("owner", owner).finish())
 }
 
-// A building, and a person in each part. They're called NAME-owner, NAME-signatory and so on.
-pub data Site { id: Text, owner: TestClient, signatory: TestClient, locksmith: TestClient }
+// A building, and a person in each part. They're called NAME-owner, NAME-signatory and so on. Its
+// pattern is NAME-A, with a limit of 2.
+pub data Site {
+  id: Text,
+  pattern: Text,
+  owner: TestClient,
+  signatory: TestClient,
+  locksmith: TestClient,
+}
 
 pub fn new_site(name: Str) -> Site {
   (owner, signatory) = (sign_up("{name}-owner"), sign_up("{name}-signatory"))
   locksmith = new_locksmith("{name}-locksmith")
   id = register_building(locksmith, "{name} House", owner.name).text_at("id")
-  site = Site { id, owner, signatory, locksmith }
+  site = Site { id, pattern: "{name}-A".upper_ascii(), owner, signatory, locksmith }
   expect site.appoint(signatory.name).status() == 204
+  expect site.add_pattern(site.pattern).status() == 201
+  expect put_limit(site.owner, site.pattern, 2).status() == 200
   site
 }
 
 pub fn Site.path(self) -> Text { "/buildings/{@id}" }
 pub fn Site.appoint(self, name: Str) -> Reply { @owner.put("{@path()}/signatories/{name}", "") }
 pub fn Site.remove(self, name: Str) -> Reply { @owner.delete("{@path()}/signatories/{name}") }
+
+pub fn Site.add_pattern(self, code: Str) -> Reply {
+  @locksmith.post("{@path()}/patterns", json.object().put("code", code).finish())
+}
+
+pub fn put_limit(by: TestClient, pattern: Str, limit: Int) -> Reply {
+  by.put("/patterns/{pattern}/limit", json.object().put("limit", limit).finish())
+}

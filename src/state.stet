@@ -6,6 +6,7 @@ import json { Json }
 import unicode
 import server/saved_state { Tx }
 import server/store
+import ./marking { Marking }
 
 // Roles in the shop. Every other account has role 0, and a manager is also a locksmith.
 pub const locksmith_role = 1
@@ -38,11 +39,22 @@ pub SignatoryIndexes is store.Indexes<(Text, Text), Appointment> {
   fn add_keys(edit self, key: (Text, Text), _appointment: Appointment) { @person.add(key.1) }
 }
 
+pub type CopyLimit = Int where it >= 0
+
+pub data Pattern { building: Text, limit: CopyLimit }
+pub data PatternIndexes { building: store.Index<Text> }
+
+pub PatternIndexes is store.Indexes<Marking, Pattern> {
+  fn add_keys(edit self, _code: Marking, pattern: Pattern) { @building.add(pattern.building) }
+}
+
 pub type State {
   pub buildings: store.Table<Text, Building, store.InMemory, BuildingIndexes> = store.Table(),
   // By building and account. It has only those who are signatories now.
   pub signatories: store.Table<(Text, Text), Appointment, store.InMemory, SignatoryIndexes> =
     store.Table(),
+  // By code, so that no two buildings share one.
+  pub patterns: store.Table<Marking, Pattern, store.InMemory, PatternIndexes> = store.Table(),
 }
 
 pub State is store.Tables

@@ -7,11 +7,12 @@ fn appointment(id: Str) -> Appointment {
   Appointment { id, name: "someone", since: Moment.epoch() }
 }
 
-// Olga owns the mill, and Sam signs for it.
+// Olga owns the mill, and Sam signs for it. Its pattern A has a limit of 2.
 fn sample() -> State {
   var state = State {}
   state.buildings.put("mill", Building { name: "Mill", owner: person("olga") })
   state.signatories.put(("mill", "sam"), appointment("first"))
+  state.patterns.put("A", Pattern { building: "mill", limit: 2 })
   state
 }
 
@@ -39,4 +40,20 @@ test "only the owner appoints and removes" {
   expect is_allowed(user, state => state.signatories.remove(("mill", "sam"))) == is_owner
   expect is_allowed(user, state => state.signatories.put(("mill", "eve"), appointment("new")))
     == is_owner
+}
+
+test "a pattern stays with its building, whose owner sets its limit" {
+  user = each("olga", "sam", "lou", "eve")
+  for (code, building, limit, allowed_user) in [
+    ("A", "mill", 9, "olga"),
+    ("A", "barn", 2, "nobody"),
+    ("B", "mill", 0, "lou"),
+    ("B", "mill", 1, "nobody"),
+    ("B", "barn", 0, "nobody"),
+  ] {
+    pattern = Pattern { building, limit }
+    expect is_allowed(user, state => state.patterns.put(code, pattern)) == (user == allowed_user)
+  }
+
+  expect not is_allowed(user, state => state.patterns.remove("A"))
 }

@@ -1,0 +1,66 @@
+// Key patterns and their copy limits. A locksmith registers each pattern, or an owner could claim
+// the code that opens someone else's doors.
+import error
+import json { Json }
+import server/http { Created, Reply, Request, Response, SignedIn }
+import server/verbs { Verbs }
+import ./access
+import ./marking
+import ./paging { Page }
+import ./state { CopyLimit, database, Pattern }
+
+pub fn add_routes(edit router: http.Router<Text>) {
+  router.write("POST /buildings/:id/patterns", register)
+  router.read("GET /buildings/:id/patterns", list)
+  router.write("PUT /patterns/:code/limit", set_limit)
+}
+
+data PatternResponse is Json { code: Text, building: Text, limit: Int }
+
+fn response_for(code: Str, pattern: Pattern) -> PatternResponse {
+  PatternResponse { code, building: pattern.building, limit: pattern.limit }
+}
+
+data NewPattern is Json { code: Text }
+
+// No copy can be issued until the owner raises the limit.
+fn register(caller: SignedIn<Text>, request: Request, id: Str, new: NewPattern) -> Response {
+  code = marking.in_field("code", new.code)
+  database.write(request, caller, (state, tx) => {
+    access.permit_change(state, tx, id, :add_pattern)
+    if state.patterns.has(code) {
+      fail error.conflict("That pattern is already registered.", code: "pattern_taken")
+    }
+
+    pattern = Pattern { building: id, limit: 0 }
+    state.patterns.insert(code, pattern)
+    Created(response_for(code, pattern)).respond()
+  })
+}
+
+fn list(
+  caller: SignedIn<Text>,
+  request: Request,
+  id: Str,
+  wanted: paging.Wanted,
+) -> Page<PatternResponse> {
+  database.read(request, state => {
+    access.permit_read(state, caller, id)
+    rows = state.patterns.all_with_key(it => it.building, id)
+    paging.of(rows.page(wanted.from, wanted.limit, (code, pattern) => response_for(code, pattern)))
+  })
+}
+
+data NewLimit is Json { limit: CopyLimit }
+
+fn set_limit(caller: SignedIn<Text>, request: Request, code: Str, new: NewLimit) -> Response {
+  marked = marking.in_path(code)
+  database.write(request, caller, (state, tx) => {
+    var pattern = error.found(state.patterns.get(marked))
+    access.permit_change(state, tx, pattern.building, :set_limit)
+    pattern.limit = new.limit
+    state.patterns.put(marked, pattern)
+    tx.allow_when_full()
+    http.json_of(200, response_for(marked, pattern))
+  })
+}
