@@ -4,7 +4,7 @@ import server/http { Anyone, NoLimit, Request, Response, SignedIn }
 import server/members
 import server/saved_state { Tx }
 import server/verbs { Verbs }
-import ./state { database, Person }
+import ./state { database, Person, Stamp }
 
 pub fn add_routes(edit router: http.Router<Text>) {
   router.write("POST /logout", log_out)
@@ -33,4 +33,10 @@ pub fn person_named(tx: Tx, name: Str) -> Person {
   member = tx.members.by_name(name)
     else fail error.new(404, "No account has that name.", code: "no_such_account")
   Person { id: member.id, name: member.name }
+}
+
+// Says that the caller did something just now.
+pub fn stamp(tx: Tx) -> Stamp {
+  member = tx.members.get(tx.user_id) else panic("an account is never removed")
+  Stamp { by: Person { id: tx.user_id, name: member.name }, at: tx.now }
 }

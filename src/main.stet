@@ -14,6 +14,7 @@ import ./accounts
 import ./buildings
 import ./locksmiths
 import ./patterns
+import ./requests
 import ./signatories
 import ./state { database, locksmith_role, manager_role }
 
@@ -23,6 +24,7 @@ fn add_routes(edit router: http.Router<Text>) {
   buildings.add_routes(edit router)
   signatories.add_routes(edit router)
   patterns.add_routes(edit router)
+  requests.add_routes(edit router)
   router.health("/healthz", () => true)
 }
 

@@ -3,13 +3,14 @@
 import server/access_test { Customer }
 import server/request_search
 import server/scenarios
-import ./scenes { log_in, new_site, sign_up, with_server }
+import ./scenes { ask, log_in, new_site, sign_up, with_server }
 
 // A customer is a building's people. The shop serves every customer.
 fn set_up_customer(name: Str) -> Customer {
   (manager, site) = (log_in("manager"), new_site(name))
   _ = (sign_up("{name}-former"), manager.delete("/locksmiths/{name}-former"))
   _ = (site.appoint("{name}-former"), site.remove("{name}-former"))
+  _ = (ask(site.owner, site.pattern, "{name} Waiting"), site.approved_request("{name} Approved"))
 
   spare = sign_up("{name}-spare")
   _ = site.appoint(spare.name)
@@ -18,7 +19,10 @@ fn set_up_customer(name: Str) -> Customer {
     people: [site.owner, site.signatory],
     staff: [manager, site.locksmith],
     staff_only: ["/accounts", "/locksmiths/*", "/buildings", "POST /buildings/:id/patterns"],
-    refused: [(site.signatory, "PUT DELETE /buildings/:id/signatories/* /patterns/*")],
+    refused: [
+      (site.signatory, "PUT DELETE /buildings/:id/signatories/* /patterns/*"),
+      (site.owner, "POST /requests/:id/approve"),
+    ],
     leavers: [(spare, removal)],
   }
 }

@@ -7,7 +7,7 @@ pub State is saved_state.Stored {
 
   fn rules(before: State, after: State, edit tx: Tx) {
     // A new table won't compile until it's listed here. Give it a rule too.
-    State { buildings, signatories, patterns } = after
+    State { buildings, signatories, patterns, requests } = after
     is_locksmith = tx.role >= locksmith_role
 
     buildings_stay =
@@ -36,6 +36,28 @@ pub State is saved_state.Stored {
       owner_sets_limits,
     )
     proved require kept_owner_sets_limits
+
+    requests_stay = requests.all_changes(before.requests, (_, was, now) => match (was, now) {
+      (none, some(added)) => patterns.get(added.pattern)?.building == added.building
+      (some(earlier), some(later)) => later == KeyRequest { ..earlier, stage: later.stage }
+      (_, none) => true
+    })
+
+    kept_requests_stay =
+      tx.keeps_rule("a request is for its building's pattern, and isn't altered", requests_stay)
+    proved require kept_requests_stay
+
+    signatory_approves = requests.all_changes(before.requests, (_, _, now) => {
+      if now is some(request) and request.stage is :approved(approval) {
+        approval.given.by.id == tx.user_id and before.is_in_office(request.building, approval)
+      } else {
+        true
+      }
+    })
+
+    kept_signatory_approves =
+      tx.keeps_rule("only a signatory approves, and in their own name", signatory_approves)
+    proved require kept_signatory_approves
   }
 }
 
@@ -43,4 +65,8 @@ pub State is saved_state.Stored {
 
 fn State.is_owner(self, building: Str, user_id: Str) -> Bool {
   @buildings.get(building) is some(row) and row.owner.id == user_id
+}
+
+fn State.is_in_office(self, building: Str, approval: Approval) -> Bool {
+  @signatories.get((building, approval.given.by.id))?.id == approval.appointment
 }

@@ -62,3 +62,18 @@ pub fn Site.add_pattern(self, code: Str) -> Reply {
 pub fn put_limit(by: TestClient, pattern: Str, limit: Int) -> Reply {
   by.put("/patterns/{pattern}/limit", json.object().put("limit", limit).finish())
 }
+
+pub fn ask(by: TestClient, pattern: Str, holder: Str) -> Reply {
+  by.post("/requests", json.object().put("pattern", pattern).put("holder", holder).finish())
+}
+
+pub fn send_approval(by: TestClient, request: Str) -> Reply {
+  by.post("/requests/{request}/approve", "")
+}
+
+// Returns its id.
+pub fn Site.approved_request(self, holder: Str) -> Text {
+  id = ask(@owner, @pattern, holder).text_at("id")
+  expect send_approval(@signatory, id).status() == 200
+  id
+}

@@ -23,6 +23,9 @@ fn is_name(text: Str) -> Bool {
 // An account. It's never renamed or removed, so a row can keep its name.
 pub data Person is Json { id: Text, name: Text }
 
+// Who did something, and when.
+pub data Stamp is Json { by: Person, at: Moment }
+
 // A building has one set of locks.
 pub data Building { name: Name, owner: Person }
 pub data BuildingIndexes { owner: store.Index<Text> }
@@ -48,6 +51,24 @@ pub PatternIndexes is store.Indexes<Marking, Pattern> {
   fn add_keys(edit self, _code: Marking, pattern: Pattern) { @building.add(pattern.building) }
 }
 
+// `appointment` is the id of the approver's Appointment at the time.
+pub data Approval { given: Stamp, appointment: Text }
+pub type Stage = pending | approved(Approval)
+
+pub data KeyRequest {
+  building: Text,
+  pattern: Marking,
+  holder: Name,
+  requested: Stamp,
+  stage: Stage = :pending,
+}
+
+pub data RequestIndexes { open: store.Index<Text> }  // by building
+
+pub RequestIndexes is store.Indexes<Text, KeyRequest> {
+  fn add_keys(edit self, _id: Text, request: KeyRequest) { @open.add(request.building) }
+}
+
 pub type State {
   pub buildings: store.Table<Text, Building, store.InMemory, BuildingIndexes> = store.Table(),
   // By building and account. It has only those who are signatories now.
@@ -55,6 +76,7 @@ pub type State {
     store.Table(),
   // By code, so that no two buildings share one.
   pub patterns: store.Table<Marking, Pattern, store.InMemory, PatternIndexes> = store.Table(),
+  pub requests: store.Table<Text, KeyRequest, store.InMemory, RequestIndexes> = store.Table(),
 }
 
 pub State is store.Tables

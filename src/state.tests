@@ -7,12 +7,24 @@ fn appointment(id: Str) -> Appointment {
   Appointment { id, name: "someone", since: Moment.epoch() }
 }
 
+fn stamp(user: Str) -> Stamp { Stamp { by: person(user), at: Moment.epoch() } }
+
+fn approved_by(user: Str, appointment_id: Str) -> Stage {
+  :approved(Approval { given: stamp(user), appointment: appointment_id })
+}
+
+fn request_at(stage: Stage) -> KeyRequest {
+  KeyRequest { building: "mill", pattern: "A", holder: "Hana", requested: stamp("olga"), stage }
+}
+
 // Olga owns the mill, and Sam signs for it. Its pattern A has a limit of 2.
 fn sample() -> State {
   var state = State {}
   state.buildings.put("mill", Building { name: "Mill", owner: person("olga") })
   state.signatories.put(("mill", "sam"), appointment("first"))
   state.patterns.put("A", Pattern { building: "mill", limit: 2 })
+  state.requests.put("pending", request_at(:pending))
+  state.requests.put("approved", request_at(approved_by("sam", "first")))
   state
 }
 
@@ -56,4 +68,25 @@ test "a pattern stays with its building, whose owner sets its limit" {
   }
 
   expect not is_allowed(user, state => state.patterns.remove("A"))
+}
+
+test "a request is for its building's pattern, and isn't altered" {
+  request = request_at(:pending)
+  expect is_allowed("olga", state => state.requests.put("new", request))
+  expect not is_allowed("olga", state => state.requests.put("new", KeyRequest {
+    ..request,
+    building: "barn",
+  }))
+
+  expect not is_allowed("sam", state => {
+    _ = state.requests.update("approved", row => { row.holder = "Eve" })
+  })
+}
+
+test "only a signatory approves, and in their own name" {
+  (user, approver) = (each("olga", "sam", "lou"), each("olga", "sam", "lou"))
+  appointment_id = each("first", "earlier")
+  request = request_at(approved_by(approver, appointment_id))
+  expect is_allowed(user, state => state.requests.put("pending", request))
+    == (user == "sam" and approver == "sam" and appointment_id == "first")
 }

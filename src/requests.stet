@@ -1,0 +1,124 @@
+// A request asks for one copy of a pattern for one holder, and a signatory approves it.
+import error
+import json { Json }
+import server/http { Created, Reply, Request, Response, SignedIn }
+import server/saved_state { Tx }
+import server/verbs { Verbs }
+import ./access
+import ./accounts
+import ./marking
+import ./paging { Page }
+import ./state { Approval, database, KeyRequest, Name, Stamp, State }
+
+const max_open_per_building = 10_000
+
+pub fn add_routes(edit router: http.Router<Text>) {
+  router.write("POST /requests", create)
+  router.read("GET /requests/:id", show)
+  router.read("GET /buildings/:id/requests", list_open)
+  router.write("POST /requests/:id/approve", approve)
+  router.write("DELETE /requests/:id", withdraw)
+}
+
+// An approval has `lapsed` once its signatory has been removed.
+type Status = pending | approved | lapsed
+
+data RequestResponse is Json {
+  id: Text,
+  building: Text,
+  pattern: Text,
+  holder: Text,
+  status: Status,
+  requested: Stamp,
+  approved: Stamp? = none,
+}
+
+fn response_for(state: State, id: Str, asked: KeyRequest) -> RequestResponse {
+  KeyRequest { building, pattern, holder, requested, stage } = asked
+  var response = RequestResponse { id, building, pattern, holder, status: :pending, requested }
+  match stage {
+    :pending => {}
+    :approved(approval) => {
+      response.status = if stands(state, building, approval) { :approved } else { :lapsed }
+      response.approved = approval.given
+    }
+  }
+
+  response
+}
+
+// Returns whether the approver has been a signatory ever since they approved.
+pub fn stands(state: State, building: Str, approval: Approval) -> Bool {
+  state.signatories.get((building, approval.given.by.id)) is some(appointment)
+    and appointment.id == approval.appointment
+}
+
+data NewRequest is Json { pattern: Text, holder: Name }
+
+fn create(caller: SignedIn<Text>, request: Request, new: NewRequest) -> Response {
+  pattern = marking.in_field("pattern", new.pattern)
+  database.write(request, caller, (state, tx) => {
+    building = error.found(state.patterns.get(pattern)).building
+    access.permit_change(state, tx, building, :ask)
+    if state.requests.count_by(it => it.open, building) >= max_open_per_building {
+      fail error.conflict("This building has too many open requests.", code: "too_many_requests")
+    }
+
+    asked = KeyRequest { building, pattern, holder: new.holder, requested: accounts.stamp(tx) }
+    id = tx.new_id()
+    state.requests.insert(id, asked)
+    Created(response_for(state, id, asked)).respond()
+  })
+}
+
+fn show(caller: SignedIn<Text>, request: Request, id: Str) -> RequestResponse {
+  database.read(request, state => {
+    asked = error.found(state.requests.get(id))
+    access.permit_read(state, caller, asked.building)
+    response_for(state, id, asked)
+  })
+}
+
+fn list_open(
+  caller: SignedIn<Text>,
+  request: Request,
+  id: Str,
+  wanted: paging.Wanted,
+) -> Page<RequestResponse> {
+  database.read(request, state => {
+    access.permit_read(state, caller, id)
+    rows = state.requests.all_with_key(it => it.open, id)
+    paging.of(rows.page(wanted.from, wanted.limit, (key, asked) => response_for(state, key, asked)))
+  })
+}
+
+fn approve(caller: SignedIn<Text>, request: Request, id: Str) -> Response {
+  database.write(request, caller, (state, tx) => {
+    var asked = open_request(state, tx, id, :approve)
+    if asked.stage is :approved(earlier) and stands(state, asked.building, earlier) {
+      fail error.conflict("This request is already approved.", code: "already_approved")
+    }
+
+    appointment =
+      state.signatories.get((asked.building, tx.user_id)) else panic("only a signatory may approve")
+    asked.stage = :approved(Approval { given: accounts.stamp(tx), appointment: appointment.id })
+    state.requests.put(id, asked)
+    http.json_of(200, response_for(state, id, asked))
+  })
+}
+
+// This is also how a signatory declines a request, or takes an approval back.
+fn withdraw(caller: SignedIn<Text>, request: Request, id: Str) -> Response {
+  database.write(request, caller, (state, tx) => {
+    _ = open_request(state, tx, id, :withdraw)
+    state.requests.remove(id)
+    http.empty(204)
+  })
+}
+
+// Returns the request, if the caller may do that with it.
+pub fn open_request(state: State, tx: Tx, id: Str, action: access.Action) -> KeyRequest {
+  asked = error.found(state.requests.get(id))
+  access.permit_change(state, tx, asked.building, action)
+  asked
+}
