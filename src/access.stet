@@ -7,13 +7,13 @@ import ./state { locksmith_role, manager_role, State }
 // What someone is to a building. One person may be several of these.
 type Part = locksmith | owner | signatory
 
-pub type Action = see | appoint | add_pattern | set_limit | ask | approve | withdraw
+pub type Action = see | appoint | add_pattern | set_limit | ask | approve | withdraw | issue
 
 table may(part: Part, action: Action) -> Bool {
   _          | :see or :ask or :withdraw => true
   :owner     | :appoint or :set_limit    => true
   :signatory | :approve                  => true
-  :locksmith | :add_pattern              => true
+  :locksmith | :add_pattern or :issue    => true
   _          | _                         => false
 }
 

@@ -12,6 +12,8 @@ import server/members
 import server/saved_state
 import ./accounts
 import ./buildings
+import ./issuing
+import ./keys
 import ./locksmiths
 import ./patterns
 import ./requests
@@ -25,6 +27,8 @@ fn add_routes(edit router: http.Router<Text>) {
   signatories.add_routes(edit router)
   patterns.add_routes(edit router)
   requests.add_routes(edit router)
+  issuing.add_routes(edit router)
+  keys.add_routes(edit router)
   router.health("/healthz", () => true)
 }
 

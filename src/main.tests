@@ -11,6 +11,7 @@ fn set_up_customer(name: Str) -> Customer {
   _ = (sign_up("{name}-former"), manager.delete("/locksmiths/{name}-former"))
   _ = (site.appoint("{name}-former"), site.remove("{name}-former"))
   _ = (ask(site.owner, site.pattern, "{name} Waiting"), site.approved_request("{name} Approved"))
+  _ = site.issue("{name}-1", "{name} Holder")
 
   spare = sign_up("{name}-spare")
   _ = site.appoint(spare.name)
@@ -18,7 +19,13 @@ fn set_up_customer(name: Str) -> Customer {
   Customer {
     people: [site.owner, site.signatory],
     staff: [manager, site.locksmith],
-    staff_only: ["/accounts", "/locksmiths/*", "/buildings", "POST /buildings/:id/patterns"],
+    staff_only: [
+      "/accounts",
+      "/locksmiths/*",
+      "/buildings",
+      "POST /buildings/:id/patterns",
+      "/requests/:id/issue",
+    ],
     refused: [
       (site.signatory, "PUT DELETE /buildings/:id/signatories/* /patterns/*"),
       (site.owner, "POST /requests/:id/approve"),

@@ -7,7 +7,7 @@ import server/verbs { Verbs }
 import ./access
 import ./marking
 import ./paging { Page }
-import ./state { CopyLimit, database, Pattern }
+import ./state { CopyLimit, database, Pattern, State }
 
 pub fn add_routes(edit router: http.Router<Text>) {
   router.write("POST /buildings/:id/patterns", register)
@@ -15,10 +15,11 @@ pub fn add_routes(edit router: http.Router<Text>) {
   router.write("PUT /patterns/:code/limit", set_limit)
 }
 
-data PatternResponse is Json { code: Text, building: Text, limit: Int }
+data PatternResponse is Json { code: Text, building: Text, limit: Int, unreturned: Int }
 
-fn response_for(code: Str, pattern: Pattern) -> PatternResponse {
-  PatternResponse { code, building: pattern.building, limit: pattern.limit }
+fn response_for(state: State, code: Str, pattern: Pattern) -> PatternResponse {
+  unreturned = state.unreturned_count(code)
+  PatternResponse { code, building: pattern.building, limit: pattern.limit, unreturned }
 }
 
 data NewPattern is Json { code: Text }
@@ -34,7 +35,7 @@ fn register(caller: SignedIn<Text>, request: Request, id: Str, new: NewPattern) 
 
     pattern = Pattern { building: id, limit: 0 }
     state.patterns.insert(code, pattern)
-    Created(response_for(code, pattern)).respond()
+    Created(response_for(state, code, pattern)).respond()
   })
 }
 
@@ -47,12 +48,16 @@ fn list(
   database.read(request, state => {
     access.permit_read(state, caller, id)
     rows = state.patterns.all_with_key(it => it.building, id)
-    paging.of(rows.page(wanted.from, wanted.limit, (code, pattern) => response_for(code, pattern)))
+    paging.of(
+      rows.page(wanted.from, wanted.limit, (code, pattern) => response_for(state, code, pattern))
+    )
   })
 }
 
 data NewLimit is Json { limit: CopyLimit }
 
+// The limit may go below the number of keys that are out, which stops any more until enough are
+// back.
 fn set_limit(caller: SignedIn<Text>, request: Request, code: Str, new: NewLimit) -> Response {
   marked = marking.in_path(code)
   database.write(request, caller, (state, tx) => {
@@ -61,6 +66,6 @@ fn set_limit(caller: SignedIn<Text>, request: Request, code: Str, new: NewLimit)
     pattern.limit = new.limit
     state.patterns.put(marked, pattern)
     tx.allow_when_full()
-    http.json_of(200, response_for(marked, pattern))
+    http.json_of(200, response_for(state, marked, pattern))
   })
 }

@@ -21,7 +21,7 @@ pub fn add_routes(edit router: http.Router<Text>) {
 }
 
 // An approval has `lapsed` once its signatory has been removed.
-type Status = pending | approved | lapsed
+type Status = pending | approved | lapsed | issued
 
 data RequestResponse is Json {
   id: Text,
@@ -31,6 +31,7 @@ data RequestResponse is Json {
   status: Status,
   requested: Stamp,
   approved: Stamp? = none,
+  serial: Text? = none,
 }
 
 fn response_for(state: State, id: Str, asked: KeyRequest) -> RequestResponse {
@@ -41,6 +42,10 @@ fn response_for(state: State, id: Str, asked: KeyRequest) -> RequestResponse {
     :approved(approval) => {
       response.status = if stands(state, building, approval) { :approved } else { :lapsed }
       response.approved = approval.given
+    }
+    :issued(serial) => {
+      response.status = :issued
+      response.serial = serial
     }
   }
 
@@ -116,9 +121,13 @@ fn withdraw(caller: SignedIn<Text>, request: Request, id: Str) -> Response {
   })
 }
 
-// Returns the request, if the caller may do that with it.
+// Returns the request, if the caller may do that with it and its key hasn't been issued.
 pub fn open_request(state: State, tx: Tx, id: Str, action: access.Action) -> KeyRequest {
   asked = error.found(state.requests.get(id))
   access.permit_change(state, tx, asked.building, action)
+  if asked.stage is :issued(_) {
+    fail error.conflict("This request's key has been issued.", code: "already_issued")
+  }
+
   asked
 }

@@ -7,7 +7,7 @@ pub State is saved_state.Stored {
 
   fn rules(before: State, after: State, edit tx: Tx) {
     // A new table won't compile until it's listed here. Give it a rule too.
-    State { buildings, signatories, patterns, requests } = after
+    State { buildings, signatories, patterns, requests, keys } = after
     is_locksmith = tx.role >= locksmith_role
 
     buildings_stay =
@@ -58,6 +58,61 @@ pub State is saved_state.Stored {
     kept_signatory_approves =
       tx.keeps_rule("only a signatory approves, and in their own name", signatory_approves)
     proved require kept_signatory_approves
+
+    approver_in_office = keys.all_changes(before.keys, (_, was, now) => {
+      if was is none and now is some(key) {
+        before.requests.get(key.request) is some(request)
+          and request.stage is :approved(approval)
+          and key.approved == approval.given
+          and before.is_in_office(key.building, approval)
+          and after.is_in_office(key.building, approval)
+      } else {
+        true
+      }
+    })
+
+    kept_approver_in_office =
+      tx.keeps_rule("a key's approver is still a signatory as it's issued", approver_in_office)
+    proved require kept_approver_in_office
+
+    // A new key uses up its request, and a request that's used up never changes again.
+    one_key_each = keys.all_changes(before.keys, (serial, was, now) => {
+      if was is none and now is some(key) {
+        requests.get(key.request) is some(request)
+          and request.stage == :issued(serial)
+          and (key.building, key.pattern, key.holder)
+            == (request.building, request.pattern, request.holder)
+      } else {
+        true
+      }
+    }) and requests.all_old_rows(before.requests, request => request.stage is not :issued(_))
+
+    kept_one_key_each = tx.keeps_rule("one approval gets one key, as it was approved", one_key_each)
+    proved require kept_one_key_each
+
+    within_limit = keys.all_changes(before.keys, (_, was, now) => {
+      if was is none and now is some(key) {
+        patterns.get(key.pattern) is some(pattern)
+          and keys.count_by(it => it.unreturned, key.pattern) <= pattern.limit
+      } else {
+        true
+      }
+    })
+
+    kept_within_limit = tx.keeps_rule("no key is issued over its pattern's limit", within_limit)
+    proved require kept_within_limit
+
+    serials_stay = keys.all_old_rows(before.keys, _ => false)
+    kept_serials_stay =
+      tx.keeps_rule("a serial number keeps its key's record forever", serials_stay)
+    proved require kept_serials_stay
+
+    locksmith_records = keys.all_changes(before.keys, (_, _, now) => {
+      is_locksmith and now?.issued.by.id == tx.user_id
+    })
+
+    kept_locksmith_records = tx.keeps_rule("only a locksmith issues a key", locksmith_records)
+    proved require kept_locksmith_records
   }
 }
 

@@ -77,3 +77,13 @@ pub fn Site.approved_request(self, holder: Str) -> Text {
   expect send_approval(@signatory, id).status() == 200
   id
 }
+
+pub fn send_issue(by: TestClient, request: Str, serial: Str, holder: Str) -> Reply {
+  key = json.object().put("serial", serial).put("holder", holder).finish()
+  by.post("/requests/{request}/issue", key)
+}
+
+// Asks for a key, approves it and tries to issue it.
+pub fn Site.issue(self, serial: Str, holder: Str = "Hana") -> Reply {
+  send_issue(@locksmith, @approved_request(holder), serial, holder)
+}

@@ -53,7 +53,7 @@ pub PatternIndexes is store.Indexes<Marking, Pattern> {
 
 // `appointment` is the id of the approver's Appointment at the time.
 pub data Approval { given: Stamp, appointment: Text }
-pub type Stage = pending | approved(Approval)
+pub type Stage = pending | approved(Approval) | issued(Marking)
 
 pub data KeyRequest {
   building: Text,
@@ -66,7 +66,25 @@ pub data KeyRequest {
 pub data RequestIndexes { open: store.Index<Text> }  // by building
 
 pub RequestIndexes is store.Indexes<Text, KeyRequest> {
-  fn add_keys(edit self, _id: Text, request: KeyRequest) { @open.add(request.building) }
+  fn add_keys(edit self, _id: Text, request: KeyRequest) {
+    if request.stage is not :issued(_) { @open.add(request.building) }
+  }
+}
+
+// One physical key.
+pub data Key {
+  building: Text,
+  pattern: Marking,
+  holder: Name,
+  request: Text,
+  approved: Stamp,
+  issued: Stamp,
+}
+
+pub data KeyIndexes { unreturned: store.Index<Text> }  // by pattern
+
+pub KeyIndexes is store.Indexes<Marking, Key> {
+  fn add_keys(edit self, _serial: Marking, key: Key) { @unreturned.add(key.pattern) }
 }
 
 pub type State {
@@ -77,8 +95,15 @@ pub type State {
   // By code, so that no two buildings share one.
   pub patterns: store.Table<Marking, Pattern, store.InMemory, PatternIndexes> = store.Table(),
   pub requests: store.Table<Text, KeyRequest, store.InMemory, RequestIndexes> = store.Table(),
+  // By serial number. A row is never removed, which is what stops its number from being used again.
+  pub keys: store.Table<Marking, Key, store.InMemory, KeyIndexes> = store.Table(),
 }
 
 pub State is store.Tables
 
 pub const database = saved_state.Database<State>.new()
+
+// How many keys count against this pattern's limit.
+pub fn State.unreturned_count(self, pattern: Str) -> Int {
+  @keys.count_by(it => it.unreturned, pattern)
+}

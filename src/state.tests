@@ -17,7 +17,7 @@ fn request_at(stage: Stage) -> KeyRequest {
   KeyRequest { building: "mill", pattern: "A", holder: "Hana", requested: stamp("olga"), stage }
 }
 
-// Olga owns the mill, and Sam signs for it. Its pattern A has a limit of 2.
+// Olga owns the mill, and Sam signs for it. Its pattern A has a limit of 2, and one key out.
 fn sample() -> State {
   var state = State {}
   state.buildings.put("mill", Building { name: "Mill", owner: person("olga") })
@@ -25,6 +25,10 @@ fn sample() -> State {
   state.patterns.put("A", Pattern { building: "mill", limit: 2 })
   state.requests.put("pending", request_at(:pending))
   state.requests.put("approved", request_at(approved_by("sam", "first")))
+  state.requests.put("also approved", request_at(approved_by("sam", "first")))
+  state.requests.put("lapsed", request_at(approved_by("sam", "earlier")))
+  state.requests.put("used", request_at(:issued("S-1")))
+  state.keys.put("S-1", key_for("used"))
   state
 }
 
@@ -89,4 +93,54 @@ test "only a signatory approves, and in their own name" {
   request = request_at(approved_by(approver, appointment_id))
   expect is_allowed(user, state => state.requests.put("pending", request))
     == (user == "sam" and approver == "sam" and appointment_id == "first")
+}
+
+fn key_for(request_id: Str) -> Key {
+  Key {
+    building: "mill",
+    pattern: "A",
+    holder: "Hana",
+    request: request_id,
+    approved: stamp("sam"),
+    issued: stamp("lou"),
+  }
+}
+
+fn add_key(edit state: State, serial: Marking, key: Key) {
+  _ = state.requests.update(key.request, request => { request.stage = :issued(serial) })
+  state.keys.put(serial, key)
+}
+
+test "a key's approver is still a signatory as it's issued" {
+  expect is_allowed("lou", state => add_key(edit state, "S-2", key_for("approved")))
+  expect not is_allowed("lou", state => add_key(edit state, "S-2", key_for("pending")))
+  expect not is_allowed("lou", state => add_key(edit state, "S-2", key_for("lapsed")))
+}
+
+test "one approval gets one key, as it was approved" {
+  key = key_for("approved")
+  expect not is_allowed("lou", state => state.keys.put("S-2", key))
+  expect not is_allowed("lou", state => add_key(edit state, "S-2", Key { ..key, holder: "Eve" }))
+  expect not is_allowed("lou", state => state.requests.remove("used"))
+  expect not is_allowed(
+    "sam",
+    state => state.requests.put("used", request_at(approved_by("sam", "first"))),
+  )
+}
+
+test "no key is issued over its pattern's limit" {
+  expect not is_allowed("lou", state => {
+    add_key(edit state, "S-2", key_for("approved"))
+    add_key(edit state, "S-3", key_for("also approved"))
+  })
+}
+
+test "a serial number keeps its key's record forever" {
+  expect not is_allowed("lou", state => state.keys.remove("S-1"))
+  expect not is_allowed("lou", state => add_key(edit state, "S-1", key_for("approved")))
+}
+
+test "only a locksmith issues a key" {
+  key = Key { ..key_for("approved"), issued: stamp("olga") }
+  expect not is_allowed(each("olga", "lou"), state => add_key(edit state, "S-2", key))
 }

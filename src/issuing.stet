@@ -1,0 +1,63 @@
+// A locksmith issues a key for an approved request.
+import error
+import json { Json }
+import server/http { Created, Reply, Request, Response, SignedIn }
+import server/saved_state { Tx }
+import server/verbs { Verbs }
+import ./accounts
+import ./keys
+import ./marking { Marking }
+import ./requests
+import ./state { database, Key, Name, State }
+
+pub fn add_routes(edit router: http.Router<Text>) {
+  router.write("POST /requests/:id/issue", create)
+}
+
+data NewKey is Json { serial: Text, holder: Name }
+
+// The checks and the new key are in one change, and changes run one at a time. So nobody can take
+// the last place, or remove the approver, in between.
+fn create(caller: SignedIn<Text>, request: Request, id: Str, new: NewKey) -> Response {
+  serial = marking.in_field("serial", new.serial)
+  database.write(request, caller, (state, tx) => {
+    key = issue(edit state, tx, id, serial, new.holder)
+    Created(keys.response_for(serial, key)).respond()
+  })
+}
+
+fn issue(edit state: State, tx: Tx, request_id: Str, serial: Marking, holder: Name) -> Key {
+  var asked = requests.open_request(state, tx, request_id, :issue)
+  :approved(approval) = asked.stage
+    else fail error.conflict("No signatory has approved this request.", code: "not_approved")
+  if not requests.stands(state, asked.building, approval) {
+    fail error.conflict("Its approver has since been removed.", code: "approval_lapsed")
+  }
+
+  if holder != asked.holder {
+    fail error.conflict("It was approved for another holder.", code: "wrong_holder")
+  }
+
+  if state.keys.has(serial) {
+    fail error.conflict("That serial number belongs to another key.", code: "serial_taken")
+  }
+
+  pattern = state.patterns.get(asked.pattern) else panic("a pattern is never removed")
+  if state.unreturned_count(asked.pattern) >= pattern.limit {
+    fail error.conflict("This pattern has reached its copy limit.", code: "limit_reached")
+  }
+
+  key = Key {
+    building: asked.building,
+    pattern: asked.pattern,
+    holder,
+    request: request_id,
+    approved: approval.given,
+    issued: accounts.stamp(tx),
+  }
+
+  asked.stage = :issued(serial)
+  state.requests.put(request_id, asked)
+  state.keys.insert(serial, key)
+  key
+}
