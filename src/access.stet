@@ -7,14 +7,24 @@ import ./state { locksmith_role, manager_role, State }
 // What someone is to a building. One person may be several of these.
 type Part = locksmith | owner | signatory
 
-pub type Action = see | appoint | add_pattern | set_limit | ask | approve | withdraw | issue
+pub type Action =
+  | see
+  | appoint
+  | add_pattern
+  | set_limit
+  | ask
+  | approve
+  | withdraw
+  | issue
+  | report_loss
+  | take_back
 
 table may(part: Part, action: Action) -> Bool {
-  _          | :see or :ask or :withdraw => true
-  :owner     | :appoint or :set_limit    => true
-  :signatory | :approve                  => true
-  :locksmith | :add_pattern or :issue    => true
-  _          | _                         => false
+  _          | :see or :ask or :withdraw or :report_loss => true
+  :owner     | :appoint or :set_limit                    => true
+  :signatory | :approve                                  => true
+  :locksmith | :add_pattern or :issue or :take_back      => true
+  _          | _                                         => false
 }
 
 pub fn permit_read(state: State, caller: http.SignedIn<Text>, building: Str) {

@@ -3,7 +3,7 @@
 import server/access_test { Customer }
 import server/request_search
 import server/scenarios
-import ./scenes { ask, log_in, new_site, sign_up, with_server }
+import ./scenes { ask, log_in, new_site, send_event, sign_up, with_server }
 
 // A customer is a building's people. The shop serves every customer.
 fn set_up_customer(name: Str) -> Customer {
@@ -11,7 +11,10 @@ fn set_up_customer(name: Str) -> Customer {
   _ = (sign_up("{name}-former"), manager.delete("/locksmiths/{name}-former"))
   _ = (site.appoint("{name}-former"), site.remove("{name}-former"))
   _ = (ask(site.owner, site.pattern, "{name} Waiting"), site.approved_request("{name} Approved"))
-  _ = site.issue("{name}-1", "{name} Holder")
+  _ = (site.issue("{name}-1", "{name} Holder"), site.issue("{name}-2", "{name} Loser"))
+  for event in ["lost", "returned", "destroyed"] {
+    _ = send_event(site.locksmith, "{name}-2", event)
+  }
 
   spare = sign_up("{name}-spare")
   _ = site.appoint(spare.name)
@@ -25,6 +28,8 @@ fn set_up_customer(name: Str) -> Customer {
       "/buildings",
       "POST /buildings/:id/patterns",
       "/requests/:id/issue",
+      "/keys/:serial/returned",
+      "/keys/:serial/destroyed",
     ],
     refused: [
       (site.signatory, "PUT DELETE /buildings/:id/signatories/* /patterns/*"),

@@ -92,7 +92,9 @@ pub State is saved_state.Stored {
 
     within_limit = keys.all_changes(before.keys, (_, was, now) => {
       if was is none and now is some(key) {
-        patterns.get(key.pattern) is some(pattern)
+        key.returned is none
+          and key.destroyed is none
+          and patterns.get(key.pattern) is some(pattern)
           and keys.count_by(it => it.unreturned, key.pattern) <= pattern.limit
       } else {
         true
@@ -102,16 +104,39 @@ pub State is saved_state.Stored {
     kept_within_limit = tx.keeps_rule("no key is issued over its pattern's limit", within_limit)
     proved require kept_within_limit
 
-    serials_stay = keys.all_old_rows(before.keys, _ => false)
+    serials_stay = keys.all_changes(before.keys, (_, was, now) => match (was, now) {
+      (_, none) => false
+      (none, some(_)) => true
+      (some(earlier), some(later)) => later.only_adds_to(earlier)
+    })
+
     kept_serials_stay =
       tx.keeps_rule("a serial number keeps its key's record forever", serials_stay)
     proved require kept_serials_stay
 
-    locksmith_records = keys.all_changes(before.keys, (_, _, now) => {
-      is_locksmith and now?.issued.by.id == tx.user_id
+    lost_keys_count = keys.all_changes(before.keys, (_, was, now) => {
+      if was is some(earlier) and now is some(later) and earlier.lost is not none {
+        later.destroyed == earlier.destroyed or later.returned is not none
+      } else {
+        true
+      }
     })
 
-    kept_locksmith_records = tx.keeps_rule("only a locksmith issues a key", locksmith_records)
+    kept_lost_keys_count =
+      tx.keeps_rule("only its return frees a lost key's place", lost_keys_count)
+    proved require kept_lost_keys_count
+
+    locksmith_records = keys.all_changes(before.keys, (_, was, now) => {
+      is_locksmith
+        or (was is some(earlier)
+          and now is some(later)
+          and later == Key { ..earlier, lost: later.lost })
+    })
+
+    kept_locksmith_records = tx.keeps_rule(
+      "only a locksmith records an issue, a return or a destruction",
+      locksmith_records,
+    )
     proved require kept_locksmith_records
   }
 }
@@ -124,4 +149,14 @@ fn State.is_owner(self, building: Str, user_id: Str) -> Bool {
 
 fn State.is_in_office(self, building: Str, approval: Approval) -> Bool {
   @signatories.get((building, approval.given.by.id))?.id == approval.appointment
+}
+
+// So a key that has stopped counting never starts again, and only a new one can break a limit.
+fn Key.only_adds_to(self, earlier: Key) -> Bool {
+  self == Key {
+    ..earlier,
+    lost: earlier.lost else @lost,
+    returned: earlier.returned else @returned,
+    destroyed: earlier.destroyed else @destroyed,
+  }
 }

@@ -87,3 +87,8 @@ pub fn send_issue(by: TestClient, request: Str, serial: Str, holder: Str) -> Rep
 pub fn Site.issue(self, serial: Str, holder: Str = "Hana") -> Reply {
   send_issue(@locksmith, @approved_request(holder), serial, holder)
 }
+
+// `event` is "lost", "returned" or "destroyed".
+pub fn send_event(by: TestClient, serial: Str, event: Str) -> Reply {
+  by.post("/keys/{serial}/{event}", "")
+}

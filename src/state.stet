@@ -71,7 +71,7 @@ pub RequestIndexes is store.Indexes<Text, KeyRequest> {
   }
 }
 
-// One physical key.
+// One physical key. Its record only grows: each of the last three stamps is set once at most.
 pub data Key {
   building: Text,
   pattern: Marking,
@@ -79,12 +79,37 @@ pub data Key {
   request: Text,
   approved: Stamp,
   issued: Stamp,
+  lost: Stamp? = none,
+  returned: Stamp? = none,
+  destroyed: Stamp? = none,
+}
+
+pub table KeyStatus | is_out: Bool {
+  held              | true
+  lost              | true
+  returned          | false
+  destroyed         | false
+}
+
+pub fn Key.status(self) -> KeyStatus {
+  if @destroyed is not none { return :destroyed }
+  if @returned is not none { return :returned }
+  if @lost is not none { :lost } else { :held }
 }
 
 pub data KeyIndexes { unreturned: store.Index<Text> }  // by pattern
 
 pub KeyIndexes is store.Indexes<Marking, Key> {
-  fn add_keys(edit self, _serial: Marking, key: Key) { @unreturned.add(key.pattern) }
+  fn add_keys(edit self, _serial: Marking, key: Key) {
+    // The routes and the limit's rule both count with this index, so only this would notice a slip.
+    claim every pattern: Text {
+      @unreturned.has(pattern)
+        == ((old @unreturned).has(pattern)
+          or (pattern == key.pattern and key.returned is none and key.destroyed is none))
+    }
+
+    if key.status().is_out { @unreturned.add(key.pattern) }
+  }
 }
 
 pub type State {

@@ -17,7 +17,8 @@ fn request_at(stage: Stage) -> KeyRequest {
   KeyRequest { building: "mill", pattern: "A", holder: "Hana", requested: stamp("olga"), stage }
 }
 
-// Olga owns the mill, and Sam signs for it. Its pattern A has a limit of 2, and one key out.
+// Olga owns the mill, and Sam signs for it. Its pattern A has a limit of 2, and one key, which is
+// lost.
 fn sample() -> State {
   var state = State {}
   state.buildings.put("mill", Building { name: "Mill", owner: person("olga") })
@@ -28,7 +29,7 @@ fn sample() -> State {
   state.requests.put("also approved", request_at(approved_by("sam", "first")))
   state.requests.put("lapsed", request_at(approved_by("sam", "earlier")))
   state.requests.put("used", request_at(:issued("S-1")))
-  state.keys.put("S-1", key_for("used"))
+  state.keys.put("S-1", lost_key())
   state
 }
 
@@ -106,6 +107,8 @@ fn key_for(request_id: Str) -> Key {
   }
 }
 
+fn lost_key() -> Key { Key { ..key_for("used"), lost: stamp("olga") } }
+
 fn add_key(edit state: State, serial: Marking, key: Key) {
   _ = state.requests.update(key.request, request => { request.stage = :issued(serial) })
   state.keys.put(serial, key)
@@ -138,9 +141,23 @@ test "no key is issued over its pattern's limit" {
 test "a serial number keeps its key's record forever" {
   expect not is_allowed("lou", state => state.keys.remove("S-1"))
   expect not is_allowed("lou", state => add_key(edit state, "S-1", key_for("approved")))
+  expect not is_allowed("lou", state => state.keys.put("S-1", Key { ..lost_key(), holder: "Eve" }))
+  expect not is_allowed("lou", state => state.keys.put("S-1", Key { ..lost_key(), lost: none }))
 }
 
-test "only a locksmith issues a key" {
-  key = Key { ..key_for("approved"), issued: stamp("olga") }
-  expect not is_allowed(each("olga", "lou"), state => add_key(edit state, "S-2", key))
+test "only its return frees a lost key's place" {
+  destroyed = Key { ..lost_key(), destroyed: stamp("lou") }
+  expect not is_allowed("lou", state => state.keys.put("S-1", destroyed))
+  expect is_allowed("lou", state => state.keys.put("S-1", Key {
+    ..destroyed,
+    returned: stamp("lou"),
+  }))
+}
+
+test "only a locksmith records an issue, a return or a destruction" {
+  user = each("olga", "sam", "lou")
+  returned = Key { ..lost_key(), returned: stamp(user) }
+  expect is_allowed(user, state => add_key(edit state, "S-2", key_for("approved")))
+    == (user == "lou")
+  expect is_allowed(user, state => state.keys.put("S-1", returned)) == (user == "lou")
 }
