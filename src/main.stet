@@ -17,6 +17,7 @@ import ./keys
 import ./locksmiths
 import ./patterns
 import ./requests
+import ./review
 import ./signatories
 import ./state { database, locksmith_role, manager_role }
 
@@ -29,6 +30,7 @@ fn add_routes(edit router: http.Router<Text>) {
   requests.add_routes(edit router)
   issuing.add_routes(edit router)
   keys.add_routes(edit router)
+  review.add_routes(edit router)
   router.health("/healthz", () => true)
 }
 

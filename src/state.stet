@@ -97,7 +97,14 @@ pub fn Key.status(self) -> KeyStatus {
   if @lost is not none { :lost } else { :held }
 }
 
-pub data KeyIndexes { unreturned: store.Index<Text> }  // by pattern
+// Holders are free text, so a review ignores their case and the spaces around them.
+pub fn holder_key(holder: Str) -> Text { unicode.name_key(holder) }
+
+pub data KeyIndexes {
+  building: store.Index<Text>,
+  unreturned: store.Index<Text>,        // by pattern
+  holdings: store.Index<(Text, Text)>,  // the same keys, by building and holder
+}
 
 pub KeyIndexes is store.Indexes<Marking, Key> {
   fn add_keys(edit self, _serial: Marking, key: Key) {
@@ -108,7 +115,11 @@ pub KeyIndexes is store.Indexes<Marking, Key> {
           or (pattern == key.pattern and key.returned is none and key.destroyed is none))
     }
 
-    if key.status().is_out { @unreturned.add(key.pattern) }
+    @building.add(key.building)
+    if key.status().is_out {
+      @unreturned.add(key.pattern)
+      @holdings.add((key.building, holder_key(key.holder)))
+    }
   }
 }
 

@@ -1,0 +1,49 @@
+import server/scenarios { TestClient }
+import ./scenes { new_site, put_limit, send_event, Site, with_server }
+
+with scenarios
+
+fn site_with_keys() -> Site {
+  (mill, barn) = (new_site("mill"), new_site("barn"))
+  _ = (put_limit(mill.owner, mill.pattern, 9), barn.issue("B-1", "Ann"))
+  for at, holder in ["Zoe", "ann ", "Anna", "Ann", "Ann", "Zoe"] {
+    _ = mill.issue("S-{at}", holder)
+  }
+
+  for (serial, event) in [("S-3", "lost"), ("S-4", "returned"), ("S-5", "destroyed")] {
+    _ = send_event(mill.locksmith, serial, event)
+  }
+
+  mill
+}
+
+// Reads every page, two keys at a time. `path` ends with ? or &.
+fn listed(client: TestClient, path: Str) -> Text {
+  var found = List<Text>(), from = ""
+  loop {
+    page = client.get("{path}limit=2&from={from}")
+    for at in 0..page.int_at("items.size") {
+      found.push("{page.text_at("items.{at}.serial")} {page.text_at("items.{at}.status")}")
+    }
+
+    if page.json_at("next") == "null" { return found.join(", ") }
+    from = page.text_at("next")
+  }
+}
+
+test "the owner sees the keys that are out, by holder" {
+  with_server(() => {
+    mill = site_with_keys()
+    expect listed(mill.owner, "{mill.path()}/holdings?") == "S-1 held, S-3 lost, S-2 held, S-0 held"
+    expect listed(mill.owner, "{mill.path()}/holdings?holder=ANN&") == "S-1 held, S-3 lost"
+    expect listed(mill.owner, "{mill.path()}/holdings?holder=Bo&") == ""
+  })
+}
+
+test "the history keeps the keys that were returned or destroyed" {
+  with_server(() => {
+    mill = site_with_keys()
+    expect listed(mill.owner, "{mill.path()}/keys?")
+      == "S-0 held, S-1 held, S-2 held, S-3 lost, S-4 returned, S-5 destroyed"
+  })
+}
