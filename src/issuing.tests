@@ -1,5 +1,8 @@
+import tasks
 import server/scenarios
-import ./scenes { ask, new_site, put_limit, refusal, send_approval, send_issue, with_server }
+import ./scenes {
+  ask, new_locksmith, new_site, put_limit, refusal, send_approval, send_issue, Site, with_server,
+}
 
 with scenarios
 
@@ -66,4 +69,95 @@ test "a serial number is taken in every building, however it's typed" {
     expect barn.issue("S\u{2011}1").text_at("field") == "serial"
     expect barn.owner.get("/keys/S-1").status() == 404
   })
+}
+
+// With `only: []` there are no faults, and `simulate` just tries other orders of the server's
+// tasks.
+test "of three locksmiths who go for the last place at once, one gets it" {
+  with_server(() => {
+    mill = new_site("mill")
+    _ = mill.issue("S-FIRST")
+    locksmiths = [mill.locksmith, new_locksmith("lou"), new_locksmith("liz")]
+    ids = List.filled_by(3, _ => mill.approved_request("Hana"))
+    replies = simulate(only: [], () => {
+      tasks.map_index(3, at => send_issue(locksmiths[at], ids[at], "S-{at}", "Hana"))
+    })
+
+    expect outcomes(replies) == ["201", "409 limit_reached", "409 limit_reached"]
+    expect keys_out(mill) == 2
+  })
+}
+
+test "two locksmiths at once can't share a serial number, or an approval" {
+  with_server(() => {
+    (mill, barn) = (new_site("mill"), new_site("barn"))
+    (first, second) = (mill.approved_request("Hana"), barn.approved_request("Hana"))
+    (other_id, other_serial, expected) = if each(true, false) {
+      (second, "s-1", "409 serial_taken")
+    } else {
+      (first, "S-2", "409 already_issued")
+    }
+
+    (one, other) = simulate(
+      only: [],
+      () => tasks.all(
+        () => send_issue(mill.locksmith, first, "S-1", "Hana"),
+        () => send_issue(barn.locksmith, other_id, other_serial, "Hana"),
+      ),
+    )
+
+    expect outcomes([one, other]) == ["201", expected]
+    expect keys_out(mill) + keys_out(barn) == 1
+  })
+}
+
+test "once the owner hears that a signatory is removed, an issue that's under way adds no key" {
+  with_server(() => {
+    mill = new_site("mill")
+    id = mill.approved_request("Hana")
+    (out_at_removal, issued) = simulate(
+      only: [],
+      () => tasks.all(
+        () => {
+          expect mill.remove("mill-signatory").status() == 204
+          keys_out(mill)
+        },
+        () => send_issue(mill.locksmith, id, "S-1", "Hana"),
+      ),
+    )
+
+    expect keys_out(mill) == out_at_removal
+    expect outcomes([issued]) == [if out_at_removal == 1 { "201" } else { "409 approval_lapsed" }]
+  })
+}
+
+// Each run has a different fault: a crash, a power loss, a full disk or a failed sync.
+test "whatever fails, an acknowledged key is kept and retries fill the limit exactly" {
+  with_server(() => {
+    mill = new_site("mill")
+    ids = List.filled_by(3, _ => mill.approved_request("Hana"))
+    replies = simulate(() => tasks.map_index(3, at => issue_with_key(mill, ids[at], at)))
+    for at, reply in replies {
+      if reply.end is :status(201) {
+        expect mill.owner.get("/keys/S-{at}").text_at("request") == ids[at]
+      }
+    }
+
+    retries = tasks.map_index(3, at => issue_with_key(mill, ids[at], at))
+    expect outcomes(retries) == ["201", "201", "409 limit_reached"]
+    expect keys_out(mill) == 2
+  })
+}
+
+fn issue_with_key(site: Site, id: Str, number: Int) -> scenarios.Reply {
+  locksmith = site.locksmith.with_header("idempotency-key", "key-{number}")
+  send_issue(locksmith, id, "S-{number}", "Hana")
+}
+
+fn outcomes(replies: [scenarios.Reply]) -> List<Text> {
+  replies.map(reply => if reply.status() == 201 { "201" } else { refusal(reply) }).sorted()
+}
+
+fn keys_out(site: Site) -> Int {
+  site.owner.get("{site.path()}/holdings").int_at("items.size")
 }
