@@ -8,7 +8,7 @@ import ./accounts
 import ./keys
 import ./marking { Marking }
 import ./requests
-import ./state { database, Key, Name, State }
+import ./state { database, Key, locksmith_role, Name, State }
 
 pub fn add_routes(edit router: http.Router<Text>) {
   router.write("POST /requests/:id/issue", create)
@@ -27,6 +27,12 @@ fn create(caller: SignedIn<Text>, request: Request, id: Str, new: NewKey) -> Res
 }
 
 fn issue(edit state: State, tx: Tx, request_id: Str, serial: Marking, holder: Name) -> Key {
+  // The rules say what's never issued. This adds that nothing else is refused.
+  claim if is_due(old state, tx, request_id, serial, holder) { succeeds }
+  claim if succeeds {
+    state.keys.row(serial) == result and result.issued.by.id == tx.user_id
+  }
+
   var asked = requests.open_request(state, tx, request_id, :issue)
   :approved(approval) = asked.stage
     else fail error.conflict("No signatory has approved this request.", code: "not_approved")
@@ -60,4 +66,16 @@ fn issue(edit state: State, tx: Tx, request_id: Str, serial: Marking, holder: Na
   state.requests.put(request_id, asked)
   state.keys.insert(serial, key)
   key
+}
+
+spec fn is_due(state: State, tx: Tx, request_id: Str, serial: Marking, holder: Name) -> Bool {
+  tx.role >= locksmith_role
+    and state.requests.row(request_id) is some(asked)
+    and state.buildings.row(asked.building) is not none
+    and asked.holder == holder
+    and asked.stage is :approved(approval)
+    and state.signatories.row((asked.building, approval.given.by.id))?.id == approval.appointment
+    and state.keys.row(serial) is none
+    and state.patterns.row(asked.pattern) is some(pattern)
+    and state.keys.rows_with(it => it.unreturned, asked.pattern).size() < pattern.limit
 }
