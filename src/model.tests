@@ -144,3 +144,29 @@ test "the server agrees with a plain register" (steps: Steps) with scenarios {
   set_time_limit(120s)
   with_server(() => compare(steps))
 }
+
+// Random steps seldom act on a full pattern's own key, so this tries every pair that could matter.
+test "the server agrees after any two steps on a pattern that's full" with scenarios {
+  set_time_limit(120s)
+  choices: List<Step> = [
+    :record(0, :lost),
+    :record(0, :returned),
+    :record(0, :destroyed),
+    :remove(:tom),
+    :appoint(:tom),
+    :set_limit(:front, 0),
+    :set_limit(:front, 2),
+  ]
+
+  (first, second) = (each(choices), each(choices))
+  with_server(() => compare([
+    :order(:front, :sue, 0),
+    :order(:front, :tom, 1),
+    first,
+    second,
+    :issue(0),
+    :issue(1),
+    :approve(:sue),
+    :issue(2),
+  ]))
+}
