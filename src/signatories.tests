@@ -37,3 +37,16 @@ test "only the building's own owner appoints and removes" {
     }
   })
 }
+
+test "a building has up to 1,000 signatories" {
+  set_time_limit(120s)
+  with_server(() => {
+    mill = new_site("mill")
+    for count in 2..=1_000 {
+      wait(10s)  // Sign-ups are rate limited.
+      expect mill.appoint(sign_up("person-{count}").name).status() == 204
+    }
+
+    expect refusal(mill.appoint("mill-owner")) == "409 too_many_signatories"
+  })
+}
