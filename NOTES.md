@@ -17,3 +17,19 @@ SPEC.md doesn't settle these. Each has the answer that the program uses for now.
 5. Only a building's owner appoints or removes its signatories and sets its limits, and only a signatory approves.
 6. Only a locksmith records that a key was issued, returned or destroyed.
 7. Nobody outside the shop learns about a building's keys unless they're its owner or one of its signatories.
+
+## Other rules
+- One server is one shop, and its serial numbers and pattern codes are unique across all of its buildings.
+- A serial number or a pattern's code is 1 to 64 of A-Z, 0-9, "-" and ".", and doesn't start with ".". Case and the spaces around it are ignored, but "1-23" and "12-3" are different.
+- A building's or a holder's name is one line of up to 200 characters. A holder needs no account.
+- The holder that a locksmith records has to match the request exactly. A review ignores case and the spaces around the name.
+- An approval doesn't reserve a place, and doesn't expire. A request that's approved can't be approved again unless that has lapsed.
+- An owner may set a limit below the number of keys that are out. No more are issued until there's room.
+- Removing a signatory doesn't affect the keys that were already issued on their approval.
+- An owner isn't a signatory unless they appoint themselves. One person may ask for, approve and issue a key if they have each of those rights.
+- A withdrawn or declined request is deleted. One whose key was issued is kept, and can't be withdrawn.
+- A returned key can be destroyed, but not reported lost. Recording the same step twice gets 409.
+- A key that was recorded by mistake can't be corrected. Record it as destroyed and issue another, under a new serial number.
+- Anyone may sign up under any free name, so check an account's name with its person before you give it a right.
+- Accounts, buildings and patterns are never renamed or removed, and a password can't be changed or reset.
+- A building has at most 1,000 signatories, and 10,000 requests that have no key yet.

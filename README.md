@@ -1,3 +1,86 @@
 # Restricted key issue register
 
-An HTTP service in which a locksmith shop records the restricted keys that it copies.
+An HTTP service in which a locksmith shop records the restricted keys that it copies. An owner names a building's signatories and sets a copy limit for each key pattern. A signatory approves a request, and a locksmith issues the key, and later records its return or destruction. NOTES.md has the choices that the spec left open.
+
+## Running it
+
+    stet release
+    MANAGER_NAME=manager MANAGER_PASSWORD='a long password' out/main
+
+It listens on `HOST` (127.0.0.1) and `PORT` (8080), and keeps its data in the folder `DATA` (data). Set `HOSTS` to its public names if it has any. The two `MANAGER_` settings create the shop's manager, who hires the locksmiths and is one too. They're only needed the first time.
+
+This issues a key, reports it lost, and shows who holds what:
+
+```sh
+call() { curl -sS -X "$2" "127.0.0.1:8080$3" -H "Authorization: Bearer $1" --json "${4-}"; }
+field() { python3 -c "import json, sys; print(json.load(sys.stdin)['$1'])"; }
+token() { curl -sS "127.0.0.1:8080/$1" --json '{"name": "'$2'", "password": "a long password"}' | field token; }
+
+shop=$(token login manager) olga=$(token join olga) sam=$(token join sam)
+mill=$(call $shop POST /buildings '{"name": "Mill House", "owner": "olga"}' | field id)
+call $shop POST /buildings/$mill/patterns '{"code": "MH-A"}'
+call $olga PUT /patterns/MH-A/limit '{"limit": 3}'
+call $olga PUT /buildings/$mill/signatories/sam
+request=$(call $shop POST /requests '{"pattern": "MH-A", "holder": "Hana Ito"}' | field id)
+call $sam POST /requests/$request/approve
+call $shop POST /requests/$request/issue '{"serial": "MH-0001", "holder": "Hana Ito"}'
+call $olga POST /keys/MH-0001/lost
+call $olga GET /buildings/$mill/holdings
+```
+
+## Routes
+
+Bodies are JSON. Send the token from `/join` or `/login` as `Authorization: Bearer TOKEN`. "Its people" are a building's owner, its signatories and the shop's locksmiths. Anyone else gets 404 for its records.
+
+| Route | Who | What it does |
+|-|-|-|
+| `POST /join`, `POST /login` `{name, password}` | anyone | Returns a `token`. A new account has no rights |
+| `POST /logout` | signed in | Ends that token |
+| `GET /healthz` | anyone | Says that the server is up |
+| `GET /accounts` | manager | Lists the accounts and their roles |
+| `PUT`, `DELETE /locksmiths/:name` | manager | Hires or dismisses a locksmith |
+| `POST /buildings` `{name, owner}` | locksmith | Registers a building for the account named `owner` |
+| `GET /buildings` | locksmith | Lists every building |
+| `GET /me/owned`, `GET /me/signed-for` | signed in | Lists your own buildings |
+| `GET /buildings/:id` | its people | Shows a building |
+| `PUT`, `DELETE /buildings/:id/signatories/:name` | owner | Appoints or removes a signatory |
+| `GET /buildings/:id/signatories` | its people | Lists them |
+| `POST /buildings/:id/patterns` `{code}` | locksmith | Registers a pattern, with a limit of 0 |
+| `PUT /patterns/:code/limit` `{limit}` | owner | Sets its copy limit |
+| `GET /buildings/:id/patterns` | its people | Lists each `limit`, and how many keys are `unreturned` |
+| `POST /requests` `{pattern, holder}` | its people | Asks for one copy |
+| `GET /requests/:id` | its people | Shows if it's `pending`, `approved`, `lapsed` or `issued` |
+| `GET /buildings/:id/requests` | its people | Lists the requests that have no key yet |
+| `POST /requests/:id/approve` | signatory | Approves it |
+| `DELETE /requests/:id` | its people | Withdraws or declines it |
+| `POST /requests/:id/issue` `{serial, holder}` | locksmith | Issues its key |
+| `GET /keys/:serial` | its people | Shows a key, and who recorded each step and when |
+| `POST /keys/:serial/lost` | its people | Reports it lost, which frees no place |
+| `POST /keys/:serial/returned`, `/destroyed` | locksmith | Records that, which frees its place |
+| `GET /buildings/:id/holdings` | its people | Lists the unreturned keys by holder. `?holder=` picks one |
+| `GET /buildings/:id/keys` | its people | Lists every key that was ever issued |
+
+A list is `{"items": […], "next": …}`. Pass `next` as `?from=` for the following page, and `?limit=` for up to 200 items in place of 50.
+
+A refusal is `{"error": CODE, "message": …}`. An issue is refused with 409 and `already_issued`, `not_approved`, `approval_lapsed`, `wrong_holder`, `serial_taken` or `limit_reached`, checked in that order. To retry a change to the register safely, send it with the same `Idempotency-Key` header.
+
+## What's proved, and what's tested
+
+These are proved of every change that any route makes, and checked again as each is saved (src/rules.stet):
+
+- A key is issued only if its approver is a signatory of that building at that moment.
+- One approval gets one key, of the pattern and for the holder that were approved.
+- No key is issued over its pattern's limit. Every key that's neither returned nor destroyed counts, and only its return frees a lost key's place.
+- A serial number's record is never removed or given to another key. It can only gain a loss, a return and a destruction.
+- Only the owner changes a building's signatories and limits. Only a signatory approves, and in their own name. Only a locksmith registers a building or a pattern, or records an issue, a return or a destruction.
+
+It's also proved that the issuing step refuses no key that meets all of its conditions, and that the check for reading a building's records passes just its people.
+
+The proofs trust the server library for sign-in, for saving, and for running changes one at a time. These are only tested:
+
+- Locksmiths who work at once, a removal during an issue, and crashes, power cuts and a full disk.
+- That every read makes its check, so that one building's people learn nothing of another's keys.
+- That an approval stays lapsed when its signatory is appointed again.
+- That "ab-1" and "AB-1" are one serial number.
+- That only the manager hires and dismisses locksmiths.
+- What replies and lists contain, and the quotas. test/run.stet has the built server issue 9,000 keys from 10,000 requests, 64 at a time, and then kills it.
