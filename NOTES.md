@@ -29,7 +29,7 @@ SPEC.md doesn't settle these. Each has the answer that the program uses for now.
 - An owner isn't a signatory unless they appoint themselves. One person may ask for, approve and issue a key if they have each of those rights.
 - A withdrawn or declined request is deleted. One whose key was issued is kept, and can't be withdrawn.
 - A returned key can be destroyed, but not reported lost. Recording the same step twice gets 409.
-- A key that was recorded by mistake can't be corrected. Record it as destroyed and issue another, under a new serial number.
+- A key that was recorded by mistake can't be corrected. Take it back and issue another, under a new serial number.
 - Anyone may sign up under any free name, so check an account's name with its person before you give it a right.
 - Accounts, buildings and patterns are never renamed or removed, and a password can't be changed or reset.
 - A building has at most 1,000 signatories, and 10,000 requests that have no key yet.
