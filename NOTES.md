@@ -33,3 +33,4 @@ SPEC.md doesn't settle these. Each has the answer that the program uses for now.
 - Anyone may sign up under any free name, so check an account's name with its person before you give it a right.
 - Accounts, buildings and patterns are never renamed or removed, and a password can't be changed or reset.
 - A building has at most 1,000 signatories, and 10,000 requests that have no key yet.
+- When the store's memory is full, a change that adds data gets 507, but an owner can still remove a signatory or lower a limit. If the shop's own changes have used up the reserve as well, send those two without an `Idempotency-Key`.

@@ -3,6 +3,7 @@
 import error
 import json { Json }
 import server/http { Created, Reply, Request, Response, SignedIn }
+import server/saved_state { Tx }
 import server/verbs { Verbs }
 import ./access
 import ./marking
@@ -61,6 +62,8 @@ data NewLimit is Json { limit: CopyLimit }
 fn set_limit(caller: SignedIn<Text>, request: Request, code: Str, new: NewLimit) -> Response {
   marked = marking.in_path(code)
   database.write(request, caller, (state, tx) => {
+    claim if succeeds { Tx.allow_when_full called }
+
     var pattern = error.found(state.patterns.get(marked))
     access.permit_change(state, tx, pattern.building, :set_limit)
     pattern.limit = new.limit

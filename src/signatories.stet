@@ -2,6 +2,7 @@
 import error
 import json { Json }
 import server/http { Request, Response, SignedIn }
+import server/saved_state { Tx }
 import server/verbs { Verbs }
 import ./access
 import ./accounts
@@ -54,6 +55,8 @@ fn appoint(caller: SignedIn<Text>, request: Request, id: Str, name: Str) -> Resp
 // A name that isn't a signatory's is refused, so that a slip can't look like a removal.
 fn remove(caller: SignedIn<Text>, request: Request, id: Str, name: Str) -> Response {
   database.write(request, caller, (state, tx) => {
+    claim if succeeds { Tx.allow_when_full called }
+
     access.permit_change(state, tx, id, :appoint)
     person = accounts.person_named(tx, name)
     if not state.signatories.has((id, person.id)) {

@@ -1,54 +1,15 @@
-// What a simulation can't show: real sockets, cores and files, at the largest sizes allowed. It's
-// run in an empty folder, with the program's path in PROGRAM and a free address in PORT and URL.
+// What a simulation can't show: real sockets, cores and files, at the largest sizes allowed.
 import exec
 import json { Json }
-import settings
 import tasks
 import web
+import ./built { ensure, Made, sign_in, start, status_of }
 
-data Login is Json { name: Text, password: Text }
-data Joined is Json { token: Text }
-data Made is Json { id: Text }
 data Listed is Json { serial: Text }
 data Page is Json { items: List<Listed>, next: Text? }
 
-const password = "a long password"
 const most_open_requests = 10_000
 const copy_limit = 9_000
-
-// Starts the server, and waits until it says that it's ready.
-fn start() -> exec.Child {
-  program = settings.program("PROGRAM") else panic("PROGRAM isn't set")
-  options = exec.Start {
-    output: :pipe,
-    env: [
-      exec.Variable { name: "MANAGER_NAME", value: "manager" },
-      exec.Variable { name: "MANAGER_PASSWORD", value: password },
-    ],
-    overrides: exec.any_environment(),
-  }
-
-  :started(server) = exec.start(program, options) else panic("the server didn't start")
-  if Exec.stream(server, :output)?.next() is none { panic("the server didn't start") }
-  server
-}
-
-fn sign_in(path: Url, name: Str) -> web.Client {
-  url = settings.url("URL") else panic("URL isn't set")
-  var api = web.Client { site: web.site(url) }
-  token = api.post_json<Joined>(path, json.encode(Login { name, password })).token
-  api.auth = web.bearer_from_secret(copy token, url)
-  api
-}
-
-fn status_of(api: web.Client, method: Str, path: Url, body: Str = "") -> Int {
-  request = web.Request { method, body: :bytes("application/json", body) }
-  api.send(path, request).status() else panic("a request got no answer")
-}
-
-fn ensure(holds: Bool, problem: Literal) {
-  if not holds { panic("{problem}") }
-}
 
 fn count_holdings(owner: web.Client, building: Str) -> Int {
   var serials = Set<Text>(), from = ""

@@ -1,0 +1,53 @@
+// An owner can still stop keys from being issued once the store is full. A scene can't show that:
+// it has no memory limit, and its full disk refuses every write.
+import exec
+import json
+import tasks
+import web
+import ./built { ensure, Made, sign_in, start, status_of }
+
+// Olga owns it. Returns its id.
+fn add_building(shop: web.Client, pattern: Str) -> Text {
+  id = shop.post_json<Made>("/buildings", `{"name":"Mill","owner":"olga"}`).id
+  new_pattern = json.object().put("code", pattern).finish()
+  ensure(status_of(shop, "POST", "/buildings/{id}/patterns", new_pattern) == 201, "no pattern")
+  id
+}
+
+// Asks for keys until a hundred in a row are refused. One building's quota is too small for that.
+fn fill_store(client: web.Client, patterns: [Str]) {
+  for pattern in patterns {
+    request = json.object().put("pattern", pattern).put("holder", "𠮷".repeat(200)).finish()
+    for _ in 0..100 {
+      statuses =
+        tasks.map_index(100, max_tasks: 16, _ => status_of(client, "POST", "/requests", request))
+      ensure(statuses.all(status => status is 201 | 507), "a request failed")
+      if statuses.all(status => status == 507) { return }
+    }
+  }
+
+  panic("the store never filled")
+}
+
+fn main() {
+  server = start([exec.Variable { name: "STET_MEMORY", value: "64M" }])
+  (shop, owner) = (sign_in("/login", "manager"), sign_in("/join", "olga"))
+  signatory = sign_in("/join", "sam")
+  mill = add_building(shop, "A")
+  ensure(status_of(owner, "PUT", "/patterns/A/limit", `{"limit":2}`) == 200, "no limit")
+  ensure(status_of(owner, "PUT", "/buildings/{mill}/signatories/sam") == 204, "no signatory")
+
+  fillers: List<Str> = ["B", "C", "D", "E", "F", "G", "H", "I"]
+  for pattern in fillers { _ = add_building(shop, pattern) }
+  fill_store(owner, fillers)
+
+  // The idempotency key is stored, so even a change that adds no row needs room.
+  lowered = status_of(owner, "PUT", "/patterns/A/limit", `{"limit":0}`, idempotency_key: "lower")
+  ensure(lowered == 200, "a full store stopped a limit from being lowered")
+
+  removed =
+    status_of(owner, "DELETE", "/buildings/{mill}/signatories/sam", idempotency_key: "remove")
+  ensure(removed == 204, "a full store stopped a removal")
+  ensure(status_of(signatory, "GET", "/buildings/{mill}") == 404, "the signatory is still there")
+  ensure(exec.stop(server, :term, 10s) is :exited(0), "the server didn't stop cleanly")
+}
