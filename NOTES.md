@@ -17,6 +17,7 @@ SPEC.md doesn't settle these. Each has the answer that the program uses for now.
 5. Only a building's owner appoints or removes its signatories and sets its limits, and only a signatory approves.
 6. Only a locksmith records that a key was issued, returned or destroyed.
 7. Nobody outside the shop learns about a building's keys unless they're its owner or one of its signatories.
+8. Each step in a request's or a key's record has the name of whoever took it, and the time at which it was saved.
 
 ## Other rules
 - One server is one shop, and its serial numbers and pattern codes are unique across all of its buildings.

@@ -1,5 +1,7 @@
-import server/scenarios { kill, start }
-import ./scenes { new_site, refusal, send_event, with_server }
+import server/scenarios { kill, start, wait }
+import ./scenes {
+  ask, new_locksmith, new_site, refusal, send_approval, send_event, send_issue, with_server,
+}
 
 with scenarios
 
@@ -51,5 +53,35 @@ test "a building's people report a loss, but only a locksmith frees a place" {
 
     expect send_event(barn.owner, "S-1", "lost").status() == 404
     expect send_event(mill.signatory, "S-1", "lost").status() == 200
+  })
+}
+
+test "a key's record says who took each step, and when" {
+  with_server(() => {
+    (mill, lou, liz) = (new_site("mill"), new_locksmith("lou"), new_locksmith("liz"))
+    id = ask(mill.owner, mill.pattern, "Hana").text_at("id")
+    wait(1h)
+    _ = send_approval(mill.signatory, id)
+    wait(1h)
+    _ = send_issue(mill.locksmith, id, "S-1", "Hana")
+    for (client, event) in [(mill.owner, "lost"), (lou, "returned"), (liz, "destroyed")] {
+      wait(1h)
+      expect send_event(client, "S-1", event).is_time_near("{event}.at", 0s)
+    }
+
+    (request, key) = (mill.owner.get("/requests/{id}"), mill.owner.get("/keys/S-1"))
+    for (record, step, name, hours_ago) in [
+      (request, "requested", "mill-owner", 5),
+      (key, "approved", "mill-signatory", 4),
+      (key, "issued", "mill-locksmith", 3),
+      (key, "lost", "mill-owner", 2),
+      (key, "returned", "lou", 1),
+      (key, "destroyed", "liz", 0),
+    ] {
+      expect record.text_at("{step}.by.name") == name
+      expect record.is_time_near("{step}.at", 1h * -hours_ago)
+    }
+
+    expect mill.owner.get("{mill.path()}/signatories").is_time_near("items.0.since", 1h * -5)
   })
 }

@@ -65,6 +65,12 @@ pub State is saved_state.Stored {
       locksmith_records(before, after, tx),
     )
     proved require kept_records
+
+    kept_stamps = tx.keeps_rule(
+      "a new stamp has the caller's name and the change's time",
+      stamps_are_true(before, after, tx, account_name(tx)),
+    )
+    proved require kept_stamps
   }
 }
 
@@ -175,7 +181,47 @@ fn locksmith_records(before: State, after: State, tx: Tx) -> Bool {
   })
 }
 
+// ## Stamps
+
+// `name` is the caller's. A key's `approved` is copied from its request, as `approver_is_in_office`
+// has it, so it isn't a new stamp.
+fn stamps_are_true(before: State, after: State, tx: Tx, name: Str) -> Bool {
+  fresh = Stamp { by: Person { id: tx.user_id, name }, at: tx.now }
+
+  on_requests = after.requests.all_changes(before.requests, (_, was, now) => {
+    request = now else return true
+    is_kept_or_new(was?.requested, request.requested, fresh)
+      and is_kept_or_new(approval_stamp(was), approval_stamp(request), fresh)
+  })
+
+  on_keys = after.keys.all_changes(before.keys, (_, was, now) => {
+    key = now else return true
+    is_kept_or_new(was?.issued, key.issued, fresh)
+      and is_kept_or_new(was?.lost, key.lost, fresh)
+      and is_kept_or_new(was?.returned, key.returned, fresh)
+      and is_kept_or_new(was?.destroyed, key.destroyed, fresh)
+  })
+
+  on_appointments = after.signatories.all_changes(before.signatories, (_, was, now) => {
+    appointment = now else return true
+    appointment.since == if was?.id == appointment.id { was?.since } else { fresh.at }
+  })
+
+  on_requests and on_keys and on_appointments
+}
+
+fn is_kept_or_new(earlier: Stamp?, later: Stamp?, fresh: Stamp) -> Bool {
+  later is none or later == earlier or later == fresh
+}
+
+fn approval_stamp(request: KeyRequest?) -> Stamp? {
+  if request?.stage is some(:approved(approval)) { approval.given } else { none }
+}
+
 // ## Who is who
+
+// Every caller has an account, except in a test of the rules.
+fn account_name(tx: Tx) -> Text { tx.members.get(tx.user_id)?.name else tx.user_id }
 
 fn is_locksmith(tx: Tx) -> Bool { tx.role >= locksmith_role }
 

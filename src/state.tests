@@ -18,7 +18,7 @@ fn request_at(stage: Stage) -> KeyRequest {
 }
 
 // Olga owns the mill, and Sam signs for it. Its pattern A has a limit of 2, and one key, which is
-// lost.
+// lost. Its pattern C has a key that's held.
 fn sample() -> State {
   var state = State {}
   state.buildings.put("mill", Building { name: "Mill", owner: person("olga") })
@@ -30,18 +30,22 @@ fn sample() -> State {
   state.requests.put("lapsed", request_at(approved_by("sam", "earlier")))
   state.requests.put("used", request_at(:issued("S-1")))
   state.keys.put("S-1", lost_key())
+  state.patterns.put("C", Pattern { building: "mill", limit: 1 })
+  state.keys.put("S-0", held_key())
   state
 }
 
-// Returns whether the rules let `user` make this edit to the sample. Lou is a locksmith.
-fn is_allowed(user: Str, make_edit: fn(edit State)) -> Bool {
+// Returns the first rule that `user` breaks by making this edit to the sample. Lou is a locksmith.
+fn broken_rule(user: Str, make_edit: fn(edit State)) -> Text? {
   before = sample()
   role = if user == "lou" { locksmith_role } else { 0 }
   var after = copy before, tx = saved_state.fake_tx(user, Moment.epoch(), role)
   make_edit(edit after)
   saved_state.run_rules(before, after, edit tx)
-  tx.broken_rule is none
+  tx.broken_rule.map(failure => "{failure.text()}")
 }
+
+fn is_allowed(user: Str, make_edit: fn(edit State)) -> Bool { broken_rule(user, make_edit) is none }
 
 test "a locksmith registers a building, and it keeps its owner" {
   building = Building { name: "Barn", owner: person("eve") }
@@ -107,6 +111,7 @@ fn key_for(request_id: Str) -> Key {
   }
 }
 
+fn held_key() -> Key { Key { ..key_for("used for C"), pattern: "C" } }
 fn lost_key() -> Key { Key { ..key_for("used"), lost: stamp("olga") } }
 
 fn add_key(edit state: State, serial: Marking, key: Key) {
@@ -157,7 +162,40 @@ test "only its return frees a lost key's place" {
 test "only a locksmith records an issue, a return or a destruction" {
   user = each("olga", "sam", "lou")
   returned = Key { ..lost_key(), returned: stamp(user) }
-  expect is_allowed(user, state => add_key(edit state, "S-2", key_for("approved")))
-    == (user == "lou")
+  issued = Key { ..key_for("approved"), issued: stamp(user) }
+  expect is_allowed(user, state => add_key(edit state, "S-2", issued)) == (user == "lou")
   expect is_allowed(user, state => state.keys.put("S-1", returned)) == (user == "lou")
+}
+
+type Stamped = request | approval | issue | loss | handing_in | destruction
+
+// Has someone who may take the step take it, and gives them their own stamp to alter.
+fn rule_broken_by(step: Stamped, alter: fn(Stamp) -> Stamp) -> Text? {
+  user = if step is :approval { "sam" } else { "lou" }
+  given = alter(stamp(user))
+  broken_rule(user, state => match step {
+    :request => state.requests.put("new", KeyRequest { ..request_at(:pending), requested: given })
+    :approval =>
+      state.requests.put("pending", request_at(:approved(Approval { given, appointment: "first" })))
+    :issue => add_key(edit state, "S-2", Key { ..key_for("approved"), issued: given })
+    :loss => state.keys.put("S-0", Key { ..held_key(), lost: given })
+    :handing_in => state.keys.put("S-0", Key { ..held_key(), returned: given })
+    :destruction => state.keys.put("S-0", Key { ..held_key(), destroyed: given })
+  })
+}
+
+test "a new stamp has the caller's name and the change's time" {
+  step = each(Stamped.all)
+  rule = "a new stamp has the caller's name and the change's time"
+  expect rule_broken_by(step, own => own) is none
+  expect rule_broken_by(step, own => Stamp { ..own, at: own.at - 1ms }) == rule
+  expect rule_broken_by(step, own => Stamp { ..own, at: own.at + 1ms }) == rule
+  expect rule_broken_by(step, own => Stamp { ..own, by: Person { ..own.by, name: "eve" } }) == rule
+  expect rule_broken_by(step, own => Stamp { ..own, by: Person { ..own.by, id: "eve" } })
+    is not none
+}
+
+test "an appointment dates from the change that made it" {
+  backdated = Appointment { ..appointment(each("first", "new")), since: Moment.epoch() - 1h }
+  expect not is_allowed("olga", state => state.signatories.put(("mill", "sam"), backdated))
 }
