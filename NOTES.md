@@ -18,6 +18,7 @@ SPEC.md doesn't settle these. Each has the answer that the program uses for now.
 6. Only a locksmith records that a key was issued, returned or destroyed.
 7. Nobody outside the shop learns about a building's keys unless they're its owner or one of its signatories.
 8. Each step in a request's or a key's record has the name of whoever took it, and the time at which it was saved.
+9. Only a building's owner, its signatories and the shop's locksmiths ask for its keys, withdraw a request, undo an approval or report a loss.
 
 ## Other rules
 - One server is one shop, and its serial numbers and pattern codes are unique across all of its buildings.

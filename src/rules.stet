@@ -66,6 +66,12 @@ pub State is saved_state.Stored {
     )
     proved require kept_records
 
+    kept_people = tx.keeps_rule(
+      "only a building's people change its requests and keys",
+      its_people_act(before, after, tx),
+    )
+    proved require kept_people
+
     kept_stamps = tx.keeps_rule(
       "a new stamp has the caller's name and the change's time",
       stamps_are_true(before, after, tx, account_name(tx)),
@@ -126,7 +132,8 @@ fn approver_is_in_office(before: State, after: State) -> Bool {
   })
 }
 
-// A new key uses up its request, and a request that's used up never changes again.
+// A new key uses up its request, nothing else does, and a request that's used up never changes
+// again.
 fn one_key_each(before: State, after: State) -> Bool {
   uses_its_request = after.keys.all_changes(before.keys, (serial, was, now) => {
     (none, some(key)) = (was, now) else return true
@@ -137,7 +144,13 @@ fn one_key_each(before: State, after: State) -> Bool {
       and key.holder == request.holder
   })
 
+  has_its_key = after.requests.all_changes(before.requests, (id, _, now) => {
+    some(:issued(serial)) = now?.stage else return true
+    not before.keys.has(serial) and after.keys.get(serial)?.request == id
+  })
+
   uses_its_request
+    and has_its_key
     and after.requests.all_old_rows(before.requests, request => request.stage is not :issued(_))
 }
 
@@ -179,6 +192,19 @@ fn locksmith_records(before: State, after: State, tx: Tx) -> Bool {
     (some(earlier), some(later)) = (was, now) else return false
     later == Key { ..earlier, lost: later.lost }
   })
+}
+
+// No other rule says who may ask, withdraw, undo an approval or report a loss.
+fn its_people_act(before: State, after: State, tx: Tx) -> Bool {
+  on_requests = after.requests.all_changes(before.requests, (_, was, now) => {
+    before.may_touch(was?.building, tx) and before.may_touch(now?.building, tx)
+  })
+
+  on_keys = after.keys.all_changes(before.keys, (_, was, now) => {
+    before.may_touch(was?.building, tx) and before.may_touch(now?.building, tx)
+  })
+
+  on_requests and on_keys
 }
 
 // ## Stamps
@@ -227,6 +253,12 @@ fn is_locksmith(tx: Tx) -> Bool { tx.role >= locksmith_role }
 
 fn State.is_owner(self, building: Str, user_id: Str) -> Bool {
   @buildings.get(building) is some(row) and row.owner.id == user_id
+}
+
+// `building` is none for a row that doesn't exist yet, or no longer does.
+fn State.may_touch(self, building: Text?, tx: Tx) -> Bool {
+  id = building else return true
+  is_locksmith(tx) or @is_owner(id, tx.user_id) or @signatories.has((id, tx.user_id))
 }
 
 fn State.is_in_office(self, building: Str, approval: Approval) -> Bool {

@@ -18,11 +18,13 @@ fn request_at(stage: Stage) -> KeyRequest {
 }
 
 // Olga owns the mill, and Sam signs for it. Its pattern A has a limit of 2, and one key, which is
-// lost. Its pattern C has a key that's held.
+// lost. Its pattern C has a key that's held. Bea owns the shed, and signs for it.
 fn sample() -> State {
   var state = State {}
   state.buildings.put("mill", Building { name: "Mill", owner: person("olga") })
   state.signatories.put(("mill", "sam"), appointment("first"))
+  state.buildings.put("shed", Building { name: "Shed", owner: person("bea") })
+  state.signatories.put(("shed", "bea"), appointment("shed's"))
   state.patterns.put("A", Pattern { building: "mill", limit: 2 })
   state.requests.put("pending", request_at(:pending))
   state.requests.put("approved", request_at(approved_by("sam", "first")))
@@ -82,10 +84,8 @@ test "a pattern stays with its building, whose owner sets its limit" {
 test "a request is for its building's pattern, and isn't altered" {
   request = request_at(:pending)
   expect is_allowed("olga", state => state.requests.put("new", request))
-  expect not is_allowed("olga", state => state.requests.put("new", KeyRequest {
-    ..request,
-    building: "barn",
-  }))
+  misplaced = KeyRequest { ..request, building: "barn", requested: stamp("lou") }
+  expect not is_allowed("lou", state => state.requests.put("new", misplaced))
 
   expect not is_allowed("sam", state => {
     _ = state.requests.update("approved", row => { row.holder = "Eve" })
@@ -130,6 +130,13 @@ test "one approval gets one key, as it was approved" {
   expect not is_allowed("lou", state => state.keys.put("S-2", key))
   expect not is_allowed("lou", state => add_key(edit state, "S-2", Key { ..key, holder: "Eve" }))
   expect not is_allowed("lou", state => state.requests.remove("used"))
+  for serial in ["S-1", "S-2"] {
+    expect not is_allowed(
+      "lou",
+      state => state.requests.put("approved", request_at(:issued(serial))),
+    )
+  }
+
   expect not is_allowed(
     "sam",
     state => state.requests.put("used", request_at(approved_by("sam", "first"))),
@@ -165,6 +172,18 @@ test "only a locksmith records an issue, a return or a destruction" {
   issued = Key { ..key_for("approved"), issued: stamp(user) }
   expect is_allowed(user, state => add_key(edit state, "S-2", issued)) == (user == "lou")
   expect is_allowed(user, state => state.keys.put("S-1", returned)) == (user == "lou")
+}
+
+test "only a building's people change its requests and keys" {
+  (user, has_a_part) =
+    each(("olga", true), ("sam", true), ("lou", true), ("eve", false), ("bea", false), ("", false))
+  asked = KeyRequest { ..request_at(:pending), requested: stamp(user) }
+  lost = Key { ..held_key(), lost: stamp(user) }
+  expect is_allowed(user, state => state.requests.put("new", asked)) == has_a_part
+  expect is_allowed(user, state => state.requests.remove("approved")) == has_a_part
+  expect is_allowed(user, state => state.requests.put("approved", request_at(:pending)))
+    == has_a_part
+  expect is_allowed(user, state => state.keys.put("S-0", lost)) == has_a_part
 }
 
 type Stamped = request | approval | issue | loss | handing_in | destruction
