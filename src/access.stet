@@ -63,6 +63,8 @@ pub fn permit_locksmith(tx: Tx) {
 }
 
 pub fn permit_manager(caller: http.Staff<Text>) {
+  claim succeeds == (caller.role >= manager_role)
+
   if caller.role < manager_role { fail not_allowed() }
 }
 

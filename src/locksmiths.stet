@@ -32,6 +32,8 @@ fn list(caller: Staff<Text>, wanted: paging.Wanted) -> Page<AccountResponse> {
   Page { items, next: page.next }
 }
 
+type BelowManager = Int where 0 <= it < manager_role
+
 fn hire(caller: Staff<Text>, request: Request, name: Str) -> Response {
   set_role(caller, request, name, locksmith_role)
 }
@@ -41,7 +43,7 @@ fn dismiss(caller: Staff<Text>, request: Request, name: Str) -> Response {
   set_role(caller, request, name, 0)
 }
 
-fn set_role(caller: Staff<Text>, request: Request, name: Str, role: Int) -> Response {
+fn set_role(caller: Staff<Text>, request: Request, name: Str, role: BelowManager) -> Response {
   access.permit_manager(caller)
   database.write(request, caller, (_, tx) => {
     person = accounts.person_named(tx, name)

@@ -10,6 +10,7 @@ import server/config
 import server/http
 import server/members
 import server/saved_state
+import ./access
 import ./accounts
 import ./buildings
 import ./issuing
@@ -20,6 +21,12 @@ import ./requests
 import ./review
 import ./signatories
 import ./state { database, locksmith_role, manager_role }
+
+// Accounts aren't in the State, so its rules can't say this: only the manager hires and dismisses,
+// and no route makes anyone a manager.
+claim before members.set_role(_, _, role, _, _) inside http.run_route {
+  access.permit_manager returned _ and role < manager_role
+}
 
 fn add_routes(edit router: http.Router<Text>) {
   accounts.add_routes(edit router)
