@@ -69,3 +69,9 @@ pub fn permit_manager(caller: http.Staff<Text>) {
 }
 
 fn not_allowed() -> error.Error { error.forbidden("You may not do that.", code: "not_allowed") }
+
+// ## For claims
+
+pub spec fn owns(state: State, user_id: Str, building: Str) -> Bool {
+  state.buildings.row(building)?.owner.id == user_id
+}

@@ -6,7 +6,7 @@ import server/http { Created, Reply, Request, Response, SignedIn }
 import server/saved_state { Tx }
 import server/verbs { Verbs }
 import ./access
-import ./marking
+import ./marking { Marking }
 import ./paging { Page }
 import ./state { CopyLimit, database, Pattern, State }
 
@@ -57,18 +57,32 @@ fn list(
 
 data NewLimit is Json { limit: CopyLimit }
 
-// The limit may go below the number of keys that are out, which stops any more until enough are
-// back.
 fn set_limit(caller: SignedIn<Text>, request: Request, code: Str, new: NewLimit) -> Response {
   marked = marking.in_path(code)
   database.write(request, caller, (state, tx) => {
-    claim if succeeds { Tx.allow_when_full called }
-
-    var pattern = error.found(state.patterns.get(marked))
-    access.permit_change(state, tx, pattern.building, :set_limit)
-    pattern.limit = new.limit
-    state.patterns.put(marked, pattern)
-    tx.allow_when_full()
+    pattern = change_limit(edit state, edit tx, marked, new.limit)
     http.json_of(200, response_for(state, marked, pattern))
   })
+}
+
+// The limit may go below the number of keys that are out, which stops any more until enough are
+// back.
+fn change_limit(edit state: State, edit tx: Tx, code: Marking, limit: CopyLimit) -> Pattern {
+  claim succeeds
+    == ((old state).patterns.row(code) is some(pattern)
+      and access.owns(old state, (old tx).user_id, pattern.building))
+  claim if succeeds {
+    state.patterns.row(code) == result
+      and result.limit == limit
+      and state.patterns.differs_only_at((old state).patterns, code)
+  }
+
+  claim if succeeds { Tx.allow_when_full called }
+
+  var pattern = error.found(state.patterns.get(code))
+  access.permit_change(state, tx, pattern.building, :set_limit)
+  pattern.limit = limit
+  state.patterns.put(code, pattern)
+  tx.allow_when_full()
+  pattern
 }

@@ -7,7 +7,7 @@ import server/verbs { Verbs }
 import ./access
 import ./accounts
 import ./paging { Page }
-import ./state { Appointment, database }
+import ./state { Appointment, database, State }
 
 const max_per_building = 1_000
 
@@ -34,38 +34,65 @@ fn list(
   })
 }
 
-// Appointing someone who's already a signatory changes nothing.
 fn appoint(caller: SignedIn<Text>, request: Request, id: Str, name: Str) -> Response {
   database.write(request, caller, (state, tx) => {
-    access.permit_change(state, tx, id, :appoint)
-    person = accounts.person_named(tx, name)
-    if not state.signatories.has((id, person.id)) {
-      if state.signatories.count_under(id) >= max_per_building {
-        fail error.conflict("This building has too many signatories.", code: "too_many_signatories")
-      }
-
-      appointment = Appointment { id: tx.new_id(), name: person.name, since: tx.now }
-      state.signatories.insert((id, person.id), appointment)
-    }
-
+    begin_appointment(edit state, edit tx, id, name)
     http.empty(204)
   })
 }
 
-// A name that isn't a signatory's is refused, so that a slip can't look like a removal.
+// Appointing someone who's already a signatory changes nothing.
+fn begin_appointment(edit state: State, edit tx: Tx, building: Str, name: Str) {
+  spec named = (old tx).members.by_name(name)
+  claim if access.owns(old state, (old tx).user_id, building)
+      and named is not none
+      and (old state).signatories.count_in(:under(building)) < 1_000 {
+    succeeds
+  }
+
+  claim if succeeds {
+    named is some(member) and state.signatories.row((building, member.id)) is not none
+  }
+
+  access.permit_change(state, tx, building, :appoint)
+  person = accounts.person_named(tx, name)
+  if state.signatories.has((building, person.id)) { return }
+  if state.signatories.count_under(building) >= max_per_building {
+    fail error.conflict("This building has too many signatories.", code: "too_many_signatories")
+  }
+
+  appointment = Appointment { id: tx.new_id(), name: person.name, since: tx.now }
+  state.signatories.insert((building, person.id), appointment)
+}
+
 fn remove(caller: SignedIn<Text>, request: Request, id: Str, name: Str) -> Response {
-  database.write(request, caller, (state, tx) => {
-    claim if succeeds { Tx.allow_when_full called }
+  database.write(request, caller, (state, tx) => end_appointment(edit state, edit tx, id, name))
+}
 
-    access.permit_change(state, tx, id, :appoint)
-    person = accounts.person_named(tx, name)
-    if not state.signatories.has((id, person.id)) {
-      fail error.new(404, "They aren't a signatory of this building.", code: "not_a_signatory")
-    }
+// A name that isn't a signatory's is refused, so that a slip can't look like a removal.
+fn end_appointment(edit state: State, edit tx: Tx, building: Str, name: Str) -> Response {
+  spec named = (old tx).members.by_name(name)
+  claim succeeds
+    == (access.owns(old state, (old tx).user_id, building)
+      and named is some(member)
+      and (old state).signatories.row((building, member.id)) is not none)
+  claim if succeeds {
+    result.status == 204
+      and named is some(member)
+      and state.signatories.row((building, member.id)) is none
+      and state.signatories.differs_only_at((old state).signatories, (building, member.id))
+  }
 
-    state.signatories.remove((id, person.id))
-    tx.withhold_stored_responses(person.id)
-    tx.allow_when_full()
-    http.empty(204)
-  })
+  claim if succeeds { Tx.allow_when_full called }
+
+  access.permit_change(state, tx, building, :appoint)
+  person = accounts.person_named(tx, name)
+  if not state.signatories.has((building, person.id)) {
+    fail error.new(404, "They aren't a signatory of this building.", code: "not_a_signatory")
+  }
+
+  state.signatories.remove((building, person.id))
+  tx.withhold_stored_responses(person.id)
+  tx.allow_when_full()
+  http.empty(204)
 }
