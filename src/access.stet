@@ -37,13 +37,7 @@ pub fn permit_change(state: State, tx: Tx, building: Str, action: Action) {
 
 // Someone who has no part in the building gets 404, as if it didn't exist.
 fn permit(state: State, user_id: Str, role: Int, building: Str, action: Action) {
-  claim if action is :see {
-    succeeds
-      == (state.buildings.row(building) is some(row)
-        and (role >= locksmith_role
-          or row.owner.id == user_id
-          or state.signatories.row((building, user_id)) is not none))
-  }
+  claim if action is :see { succeeds == has_part(state, user_id, role, building) }
 
   owner = error.found(state.buildings.get(building)).owner
   is_locksmith = role >= locksmith_role
@@ -74,4 +68,11 @@ fn not_allowed() -> error.Error { error.forbidden("You may not do that.", code: 
 
 pub spec fn owns(state: State, user_id: Str, building: Str) -> Bool {
   state.buildings.row(building)?.owner.id == user_id
+}
+
+pub spec fn has_part(state: State, user_id: Str, role: Int, building: Str) -> Bool {
+  state.buildings.row(building) is some(row)
+    and (role >= locksmith_role
+      or row.owner.id == user_id
+      or state.signatories.row((building, user_id)) is not none)
 }

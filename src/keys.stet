@@ -2,11 +2,12 @@
 import error
 import json { Json }
 import server/http { Request, Response, SignedIn }
+import server/saved_state { Tx }
 import server/verbs { Verbs }
 import ./access
 import ./accounts
-import ./marking
-import ./state { database, Key, KeyStatus, Stamp }
+import ./marking { Marking }
+import ./state { database, Key, KeyStatus, locksmith_role, Stamp, State }
 
 pub fn add_routes(edit router: http.Router<Text>) {
   router.read("GET /keys/:serial", show)
@@ -84,20 +85,55 @@ fn record_destruction(caller: SignedIn<Text>, request: Request, serial: Str) -> 
 fn record(caller: SignedIn<Text>, request: Request, serial: Str, event: Event) -> Response {
   marked = marking.in_path(serial)
   database.write(request, caller, (state, tx) => {
-    var key = error.found(state.keys.get(marked))
-    access.permit_change(state, tx, key.building, event.action)
-    if not can_happen(key.status(), event) { fail conflict_for(key.status()) }
-
-    stamp = accounts.stamp(tx)
-    match event {
-      :loss => key.lost = stamp
-      :handing_in => key.returned = stamp
-      :destruction => key.destroyed = stamp
-    }
-
-    state.keys.put(marked, key)
+    key = add_event(edit state, tx, marked, event)
     http.json_of(200, response_for(marked, key))
   })
+}
+
+fn add_event(edit state: State, tx: Tx, serial: Marking, event: Event) -> Key {
+  claim succeeds
+    == ((old state).keys.row(serial) is some(key) and is_due(old state, tx, key, event))
+  claim if succeeds {
+    (old state).keys.row(serial) is some(earlier)
+      and gains_only(earlier, result, event)
+      and state.keys.row(serial) == result
+      and state.keys.differs_only_at((old state).keys, serial)
+  }
+
+  var key = error.found(state.keys.get(serial))
+  access.permit_change(state, tx, key.building, event.action)
+  if not can_happen(key.status(), event) { fail conflict_for(key.status()) }
+
+  stamp = accounts.stamp(tx)
+  match event {
+    :loss => key.lost = stamp
+    :handing_in => key.returned = stamp
+    :destruction => key.destroyed = stamp
+  }
+
+  state.keys.put(serial, key)
+  key
+}
+
+spec fn is_due(state: State, tx: Tx, key: Key, event: Event) -> Bool {
+  access.has_part(state, tx.user_id, tx.role, key.building)
+    and key.destroyed is none
+    and match event {
+      :loss => key.lost is none and key.returned is none
+      :handing_in => tx.role >= locksmith_role and key.returned is none
+      :destruction => tx.role >= locksmith_role and (key.lost is none or key.returned is not none)
+    }
+}
+
+// The key has the event's stamp, and is otherwise as it was.
+spec fn gains_only(earlier: Key, later: Key, event: Event) -> Bool {
+  match event {
+    :loss => later.lost is not none and later == Key { ..earlier, lost: later.lost }
+    :handing_in => later.returned is not none
+      and later == Key { ..earlier, returned: later.returned }
+    :destruction => later.destroyed is not none
+      and later == Key { ..earlier, destroyed: later.destroyed }
+  }
 }
 
 fn conflict_for(status: KeyStatus) -> error.Error {

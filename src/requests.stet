@@ -6,7 +6,7 @@ import server/saved_state { Tx }
 import server/verbs { Verbs }
 import ./access
 import ./accounts
-import ./marking
+import ./marking { Marking }
 import ./paging { Page }
 import ./state { Approval, database, KeyRequest, Name, Stamp, State }
 
@@ -63,17 +63,39 @@ data NewRequest is Json { pattern: Text, holder: Name }
 fn create(caller: SignedIn<Text>, request: Request, new: NewRequest) -> Response {
   pattern = marking.in_field("pattern", new.pattern)
   database.write(request, caller, (state, tx) => {
-    building = error.found(state.patterns.get(pattern)).building
-    access.permit_change(state, tx, building, :ask)
-    if state.requests.count_by(it => it.open, building) >= max_open_per_building {
-      fail error.conflict("This building has too many open requests.", code: "too_many_requests")
-    }
-
-    asked = KeyRequest { building, pattern, holder: new.holder, requested: accounts.stamp(tx) }
-    id = tx.new_id()
-    state.requests.insert(id, asked)
+    (id, asked) = add_request(edit state, edit tx, pattern, new.holder)
     Created(response_for(state, id, asked)).respond()
   })
+}
+
+// Returns the new request and its id.
+fn add_request(
+  edit state: State,
+  edit tx: Tx,
+  pattern: Marking,
+  holder: Name,
+) -> (Text, KeyRequest) {
+  claim succeeds
+    == ((old state).patterns.row(pattern) is some(row)
+      and access.has_part(old state, (old tx).user_id, (old tx).role, row.building)
+      and (old state).requests.rows_with(it => it.open, row.building).size() < 10_000)
+  claim if succeeds {
+    state.requests.row(result.0) == result.1
+      and result.1.pattern == pattern
+      and result.1.holder == holder
+      and result.1.stage is :pending
+  }
+
+  building = error.found(state.patterns.get(pattern)).building
+  access.permit_change(state, tx, building, :ask)
+  if state.requests.count_by(it => it.open, building) >= max_open_per_building {
+    fail error.conflict("This building has too many open requests.", code: "too_many_requests")
+  }
+
+  asked = KeyRequest { building, pattern, holder, requested: accounts.stamp(tx) }
+  id = tx.new_id()
+  state.requests.insert(id, asked)
+  (id, asked)
 }
 
 fn show(caller: SignedIn<Text>, request: Request, id: Str) -> RequestResponse {
@@ -99,26 +121,58 @@ fn list_open(
 
 fn approve(caller: SignedIn<Text>, request: Request, id: Str) -> Response {
   database.write(request, caller, (state, tx) => {
-    var asked = open_request(state, tx, id, :approve)
-    if asked.stage is :approved(earlier) and stands(state, asked.building, earlier) {
-      fail error.conflict("This request is already approved.", code: "already_approved")
-    }
-
-    appointment =
-      state.signatories.get((asked.building, tx.user_id)) else panic("only a signatory may approve")
-    asked.stage = :approved(Approval { given: accounts.stamp(tx), appointment: appointment.id })
-    state.requests.put(id, asked)
+    asked = add_approval(edit state, tx, id)
     http.json_of(200, response_for(state, id, asked))
   })
+}
+
+fn add_approval(edit state: State, tx: Tx, id: Str) -> KeyRequest {
+  claim succeeds == awaits_approval(old state, tx.user_id, id)
+  claim if succeeds {
+    state.requests.row(id) == result
+      and result.stage is :approved(_)
+      and state.requests.differs_only_at((old state).requests, id)
+  }
+
+  var asked = open_request(state, tx, id, :approve)
+  if asked.stage is :approved(earlier) and stands(state, asked.building, earlier) {
+    fail error.conflict("This request is already approved.", code: "already_approved")
+  }
+
+  appointment =
+    state.signatories.get((asked.building, tx.user_id)) else panic("only a signatory may approve")
+  asked.stage = :approved(Approval { given: accounts.stamp(tx), appointment: appointment.id })
+  state.requests.put(id, asked)
+  asked
+}
+
+// The user signs for the request's building, and it has no approval, or one that has lapsed.
+spec fn awaits_approval(state: State, user_id: Str, id: Str) -> Bool {
+  state.requests.row(id) is some(asked)
+    and state.buildings.row(asked.building) is not none
+    and state.signatories.row((asked.building, user_id)) is not none
+    and (asked.stage is :pending or state.has_lapsed(asked))
 }
 
 // This is also how a signatory declines a request, or takes an approval back.
 fn withdraw(caller: SignedIn<Text>, request: Request, id: Str) -> Response {
   database.write(request, caller, (state, tx) => {
-    _ = open_request(state, tx, id, :withdraw)
-    state.requests.remove(id)
+    remove_request(edit state, tx, id)
     http.empty(204)
   })
+}
+
+fn remove_request(edit state: State, tx: Tx, id: Str) {
+  claim succeeds
+    == ((old state).requests.row(id) is some(asked)
+      and asked.stage is not :issued(_)
+      and access.has_part(old state, tx.user_id, tx.role, asked.building))
+  claim if succeeds {
+    state.requests.row(id) is none and state.requests.differs_only_at((old state).requests, id)
+  }
+
+  _ = open_request(state, tx, id, :withdraw)
+  state.requests.remove(id)
 }
 
 // Returns the request, if the caller may do that with it and its key hasn't been issued.

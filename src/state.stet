@@ -143,3 +143,9 @@ pub const database = saved_state.Database<State>.new()
 pub fn State.unreturned_count(self, pattern: Str) -> Int {
   @keys.count_by(it => it.unreturned, pattern)
 }
+
+// The request was approved during an appointment that has since ended.
+pub spec fn State.has_lapsed(self, request: KeyRequest) -> Bool {
+  request.stage is :approved(approval)
+    and @signatories.row((request.building, approval.given.by.id))?.id != approval.appointment
+}
