@@ -10,7 +10,7 @@ SPEC.md doesn't settle these. Each has the answer that the program uses for now.
 - **Who says who owns a building?** The shop does, as a locksmith registers it. Otherwise anyone could claim a building and approve its keys. The spec has no sale of a building, so its owner never changes.
 
 ## Rules that must always hold
-1. No key is issued unless its approver is still a signatory of that building at that moment.
+1. No key is issued unless its approver is still a signatory of that building at that moment, and has been ever since they approved.
 2. One approval gets one key, of the pattern and for the holder that were approved.
 3. No key is issued that would take its pattern over the limit, counting lost keys, even if two locksmiths work at once.
 4. A serial number belongs to one key forever, and that key's record is never erased or rewritten.

@@ -38,6 +38,17 @@ pub State is saved_state.Stored {
     )
     proved require kept_approvals
 
+    kept_lapses = tx.keeps_rule(
+      "a new appointment brings back no approval",
+      appointments_are_new(before, after),
+    )
+    proved require kept_lapses
+
+    // What that rule is for, said without its index. Tests of the rules skip their proofs.
+    if not tx.skips_proof {
+      proved require lapses_last(before, after)
+    }
+
     kept_approver = tx.keeps_rule(
       "a key's approver is still a signatory as it's issued",
       approver_is_in_office(before, after),
@@ -118,6 +129,21 @@ fn signatory_approves(before: State, after: State, tx: Tx) -> Bool {
     :approved(approval) = request.stage else return true
     approval.given.by.id == tx.user_id and before.is_in_office(request.building, approval)
   })
+}
+
+fn appointments_are_new(before: State, after: State) -> Bool {
+  after.signatories.all_changes(before.signatories, (_, was, now) => {
+    appointment = now else return true
+    was?.id == appointment.id or before.requests.count_by(it => it.approved, appointment.id) == 0
+  })
+}
+
+spec fn lapses_last(before: State, after: State) -> Bool {
+  every id: Text {
+    if before.requests.row(id) is some(request) and before.has_lapsed(request) {
+      after.has_lapsed(request)
+    }
+  }
 }
 
 // ## Keys
@@ -216,8 +242,9 @@ fn stamps_are_true(before: State, after: State, tx: Tx, name: Str) -> Bool {
 
   on_requests = after.requests.all_changes(before.requests, (_, was, now) => {
     request = now else return true
-    is_kept_or_new(was?.requested, request.requested, fresh)
-      and is_kept_or_new(approval_stamp(was), approval_stamp(request), fresh)
+    if not is_kept_or_new(was?.requested, request.requested, fresh) { return false }
+    :approved(approval) = request.stage else return true
+    was?.stage == request.stage or approval.given == fresh
   })
 
   on_keys = after.keys.all_changes(before.keys, (_, was, now) => {
@@ -238,10 +265,6 @@ fn stamps_are_true(before: State, after: State, tx: Tx, name: Str) -> Bool {
 
 fn is_kept_or_new(earlier: Stamp?, later: Stamp?, fresh: Stamp) -> Bool {
   later is none or later == earlier or later == fresh
-}
-
-fn approval_stamp(request: KeyRequest?) -> Stamp? {
-  if request?.stage is some(:approved(approval)) { approval.given } else { none }
 }
 
 // ## Who is who

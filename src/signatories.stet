@@ -51,7 +51,9 @@ fn begin_appointment(edit state: State, edit tx: Tx, building: Str, name: Str) {
   }
 
   claim if succeeds {
-    named is some(member) and state.signatories.row((building, member.id)) is not none
+    named is some(member)
+      and state.signatories.row((building, member.id)) is not none
+      and state.signatories.differs_only_at((old state).signatories, (building, member.id))
   }
 
   access.permit_change(state, tx, building, :appoint)
@@ -62,6 +64,10 @@ fn begin_appointment(edit state: State, edit tx: Tx, building: Str, name: Str) {
   }
 
   appointment = Appointment { id: tx.new_id(), name: person.name, since: tx.now }
+  if state.requests.count_by(it => it.approved, appointment.id) > 0 {
+    panic("an id is never given out twice")  // The proofs can't know that.
+  }
+
   state.signatories.insert((building, person.id), appointment)
 }
 

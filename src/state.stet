@@ -63,11 +63,22 @@ pub data KeyRequest {
   stage: Stage = :pending,
 }
 
-pub data RequestIndexes { open: store.Index<Text> }  // by building
+pub data RequestIndexes {
+  open: store.Index<Text>,      // by building
+  approved: store.Index<Text>,  // by the approver's appointment
+}
 
 pub RequestIndexes is store.Indexes<Text, KeyRequest> {
   fn add_keys(edit self, _id: Text, request: KeyRequest) {
+    // The quota and its claim both count with this index.
+    claim every building: Text {
+      @open.has(building)
+        == ((old @open).has(building)
+          or (building == request.building and request.stage is :pending | :approved(_)))
+    }
+
     if request.stage is not :issued(_) { @open.add(request.building) }
+    if request.stage is :approved(approval) { @approved.add(approval.appointment) }
   }
 }
 

@@ -13,6 +13,11 @@ fn approved_by(user: Str, appointment_id: Str) -> Stage {
   :approved(Approval { given: stamp(user), appointment: appointment_id })
 }
 
+// Sam gave it a day ago, during an appointment that has ended.
+fn old_approval() -> Approval {
+  Approval { given: Stamp { ..stamp("sam"), at: Moment.epoch() - 24h }, appointment: "earlier" }
+}
+
 fn request_at(stage: Stage) -> KeyRequest {
   KeyRequest { building: "mill", pattern: "A", holder: "Hana", requested: stamp("olga"), stage }
 }
@@ -29,7 +34,7 @@ fn sample() -> State {
   state.requests.put("pending", request_at(:pending))
   state.requests.put("approved", request_at(approved_by("sam", "first")))
   state.requests.put("also approved", request_at(approved_by("sam", "first")))
-  state.requests.put("lapsed", request_at(approved_by("sam", "earlier")))
+  state.requests.put("lapsed", request_at(:approved(old_approval())))
   state.requests.put("used", request_at(:issued("S-1")))
   state.keys.put("S-1", lost_key())
   state.patterns.put("C", Pattern { building: "mill", limit: 1 })
@@ -100,6 +105,13 @@ test "only a signatory approves, and in their own name" {
     == (user == "sam" and approver == "sam" and appointment_id == "first")
 }
 
+test "a new appointment brings back no approval" {
+  for (id, is_unused) in [("earlier", false), ("new", true)] {
+    expect is_allowed("olga", state => state.signatories.put(("mill", "sam"), appointment(id)))
+      == is_unused
+  }
+}
+
 fn key_for(request_id: Str) -> Key {
   Key {
     building: "mill",
@@ -122,7 +134,8 @@ fn add_key(edit state: State, serial: Marking, key: Key) {
 test "a key's approver is still a signatory as it's issued" {
   expect is_allowed("lou", state => add_key(edit state, "S-2", key_for("approved")))
   expect not is_allowed("lou", state => add_key(edit state, "S-2", key_for("pending")))
-  expect not is_allowed("lou", state => add_key(edit state, "S-2", key_for("lapsed")))
+  on_lapsed = Key { ..key_for("lapsed"), approved: old_approval().given }
+  expect not is_allowed("lou", state => add_key(edit state, "S-2", on_lapsed))
 }
 
 test "one approval gets one key, as it was approved" {
@@ -212,6 +225,15 @@ test "a new stamp has the caller's name and the change's time" {
   expect rule_broken_by(step, own => Stamp { ..own, by: Person { ..own.by, name: "eve" } }) == rule
   expect rule_broken_by(step, own => Stamp { ..own, by: Person { ..own.by, id: "eve" } })
     is not none
+}
+
+test "an approval that's given again gets a new stamp" {
+  again = request_at(:approved(Approval { given: old_approval().given, appointment: "first" }))
+  expect not is_allowed("sam", state => state.requests.put("lapsed", again))
+  expect is_allowed(
+    "sam",
+    state => state.requests.put("lapsed", request_at(approved_by("sam", "first"))),
+  )
 }
 
 test "an appointment dates from the change that made it" {
