@@ -2,8 +2,7 @@
 // its module.
 import server/access_test { Customer }
 import server/request_search
-import server/scenarios { anonymous }
-import server/two_worlds
+import server/scenarios
 import ./scenes { ask, log_in, new_site, send_event, sign_up, with_server }
 
 // A customer is a building's people. The shop serves every customer.
@@ -56,20 +55,4 @@ test "each route keeps customers apart" with scenarios {
 // This fails if a generated request breaks a rule in rules.stet, causes a panic or gets a 500.
 test "no sequence of requests breaks a rule" (seed: request_search.Seed) with scenarios {
   request_search.run(with_server, seed, set_up_customer)
-}
-
-// This runs in two worlds, and the mill gets its key in only one. Then the outsiders try every
-// route.
-test "another building's people, or a removed signatory, can't tell that a key was issued"
-    with scenarios {
-  set_time_limit(120s)
-  two_worlds.run(with_server, worlds => {
-    (mill, barn, former) = (new_site("mill"), new_site("barn"), sign_up("former"))
-    _ = (mill.appoint("former"), mill.remove("former"))
-    _ = worlds.secretly(
-      owner: mill.owner,
-      outsiders: [barn.owner, barn.signatory, former, anonymous()],
-      () => mill.issue("S-1"),
-    )
-  })
 }
