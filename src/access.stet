@@ -38,6 +38,9 @@ pub fn permit_change(state: State, tx: Tx, building: Str, action: Action) {
 // Someone who has no part in the building gets 404, as if it didn't exist.
 fn permit(state: State, user_id: Str, role: Int, building: Str, action: Action) {
   claim if action is :see { succeeds == has_part(state, user_id, role, building) }
+  claim if not has_part(state, user_id, role, building) {
+    fails error.Error(refusal) and identical(refusal, error.not_found())
+  }
 
   owner = error.found(state.buildings.get(building)).owner
   is_locksmith = role >= locksmith_role

@@ -6,7 +6,7 @@ import server/verbs { Verbs }
 import ./access
 import ./accounts
 import ./paging { Page }
-import ./state { Building, database, Name, Person }
+import ./state { Building, database, Name, Person, State }
 
 pub fn add_routes(edit router: http.Router<Text>) {
   router.write("POST /buildings", register)
@@ -16,7 +16,7 @@ pub fn add_routes(edit router: http.Router<Text>) {
   router.read("GET /me/signed-for", list_signed_for)
 }
 
-data BuildingResponse is Json { id: Text, name: Text, owner: Person }
+pub data BuildingResponse is Json { id: Text, name: Text, owner: Person }
 
 fn response_for(id: Str, building: Building) -> BuildingResponse {
   BuildingResponse { id, name: building.name, owner: building.owner }
@@ -35,10 +35,12 @@ fn register(caller: Staff<Text>, request: Request, new: NewBuilding) -> Response
 }
 
 fn show(caller: SignedIn<Text>, request: Request, id: Str) -> BuildingResponse {
-  database.read(request, state => {
-    access.permit_read(state, caller, id)
-    response_for(id, error.found(state.buildings.get(id)))
-  })
+  database.read(request, state => view(state, caller, id))
+}
+
+pub fn view(state: State, caller: SignedIn<Text>, id: Str) -> BuildingResponse {
+  access.permit_read(state, caller, id)
+  response_for(id, error.found(state.buildings.get(id)))
 }
 
 fn list_all(_: Staff<Text>, request: Request, wanted: paging.Wanted) -> Page<BuildingResponse> {

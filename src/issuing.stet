@@ -26,7 +26,7 @@ fn create(caller: SignedIn<Text>, request: Request, id: Str, new: NewKey) -> Res
   })
 }
 
-fn issue(edit state: State, tx: Tx, request_id: Str, serial: Marking, holder: Name) -> Key {
+pub fn issue(edit state: State, tx: Tx, request_id: Str, serial: Marking, holder: Name) -> Key {
   // The rules say what's never issued. This adds that nothing else is refused.
   claim if is_due(old state, tx, request_id, serial, holder) { succeeds }
   claim if succeeds {

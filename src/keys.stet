@@ -49,17 +49,19 @@ pub fn response_for(serial: Str, key: Key) -> KeyResponse {
 
 fn show(caller: SignedIn<Text>, request: Request, serial: Str) -> KeyResponse {
   marked = marking.in_path(serial)
-  database.read(request, state => {
-    key = error.found(state.keys.get(marked))
-    access.permit_read(state, caller, key.building)
-    response_for(marked, key)
-  })
+  database.read(request, state => view(state, caller, marked))
 }
 
-table Event   | action: access.Action {
-  loss        | :report_loss
-  handing_in  | :take_back
-  destruction | :take_back
+pub fn view(state: State, caller: SignedIn<Text>, serial: Marking) -> KeyResponse {
+  key = error.found(state.keys.get(serial))
+  access.permit_read(state, caller, key.building)
+  response_for(serial, key)
+}
+
+pub table Event | action: access.Action {
+  loss          | :report_loss
+  handing_in    | :take_back
+  destruction   | :take_back
 }
 
 // A lost key can't be destroyed, which would free its place while it may still open doors.
@@ -90,7 +92,7 @@ fn record(caller: SignedIn<Text>, request: Request, serial: Str, event: Event) -
   })
 }
 
-fn add_event(edit state: State, tx: Tx, serial: Marking, event: Event) -> Key {
+pub fn add_event(edit state: State, tx: Tx, serial: Marking, event: Event) -> Key {
   claim succeeds
     == ((old state).keys.row(serial) is some(key) and is_due(old state, tx, key, event))
   claim if succeeds {

@@ -17,6 +17,7 @@ import ./issuing
 import ./keys
 import ./locksmiths
 import ./patterns
+import ./privacy
 import ./requests
 import ./review
 import ./signatories

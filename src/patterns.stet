@@ -16,7 +16,7 @@ pub fn add_routes(edit router: http.Router<Text>) {
   router.write("PUT /patterns/:code/limit", set_limit)
 }
 
-data PatternResponse is Json { code: Text, building: Text, limit: Int, unreturned: Int }
+pub data PatternResponse is Json { code: Text, building: Text, limit: Int, unreturned: Int }
 
 fn response_for(state: State, code: Str, pattern: Pattern) -> PatternResponse {
   unreturned = state.unreturned_count(code)
@@ -25,19 +25,24 @@ fn response_for(state: State, code: Str, pattern: Pattern) -> PatternResponse {
 
 data NewPattern is Json { code: Text }
 
-// No copy can be issued until the owner raises the limit.
 fn register(caller: SignedIn<Text>, request: Request, id: Str, new: NewPattern) -> Response {
   code = marking.in_field("code", new.code)
   database.write(request, caller, (state, tx) => {
-    access.permit_change(state, tx, id, :add_pattern)
-    if state.patterns.has(code) {
-      fail error.conflict("That pattern is already registered.", code: "pattern_taken")
-    }
-
-    pattern = Pattern { building: id, limit: 0 }
-    state.patterns.insert(code, pattern)
+    pattern = add_pattern(edit state, tx, id, code)
     Created(response_for(state, code, pattern)).respond()
   })
+}
+
+// No copy can be issued until the owner raises the limit.
+pub fn add_pattern(edit state: State, tx: Tx, building: Str, code: Marking) -> Pattern {
+  access.permit_change(state, tx, building, :add_pattern)
+  if state.patterns.has(code) {
+    fail error.conflict("That pattern is already registered.", code: "pattern_taken")
+  }
+
+  pattern = Pattern { building, limit: 0 }
+  state.patterns.insert(code, pattern)
+  pattern
 }
 
 fn list(
@@ -46,13 +51,26 @@ fn list(
   id: Str,
   wanted: paging.Wanted,
 ) -> Page<PatternResponse> {
-  database.read(request, state => {
-    access.permit_read(state, caller, id)
-    rows = state.patterns.all_with_key(it => it.building, id)
-    paging.of(
-      rows.page(wanted.from, wanted.limit, (code, pattern) => response_for(state, code, pattern))
-    )
-  })
+  database.read(request, state => page(state, caller, id, wanted))
+}
+
+pub fn page(
+  state: State,
+  caller: SignedIn<Text>,
+  building: Str,
+  wanted: paging.Wanted,
+) -> Page<PatternResponse> {
+  claim if succeeds {
+    every item in result.items { item.building == building }
+  }
+
+  access.permit_read(state, caller, building)
+  rows = state.patterns.all_with_key(it => it.building, building)
+
+  // The keys are counted once the page is made, since the proof can't follow a count inside it.
+  found = rows.page(wanted.from, wanted.limit, (code, pattern) => (code, pattern))
+  items = found.items.map(((code, pattern)) => response_for(state, code, pattern))
+  Page { items, next: found.next }
 }
 
 data NewLimit is Json { limit: CopyLimit }
@@ -67,7 +85,7 @@ fn set_limit(caller: SignedIn<Text>, request: Request, code: Str, new: NewLimit)
 
 // The limit may go below the number of keys that are out, which stops any more until enough are
 // back.
-fn change_limit(edit state: State, edit tx: Tx, code: Marking, limit: CopyLimit) -> Pattern {
+pub fn change_limit(edit state: State, edit tx: Tx, code: Marking, limit: CopyLimit) -> Pattern {
   claim succeeds
     == ((old state).patterns.row(code) is some(pattern)
       and access.owns(old state, (old tx).user_id, pattern.building))

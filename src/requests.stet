@@ -21,9 +21,9 @@ pub fn add_routes(edit router: http.Router<Text>) {
 }
 
 // An approval has `lapsed` once its signatory has been removed.
-type Status = pending | approved | lapsed | issued
+pub type Status = pending | approved | lapsed | issued
 
-data RequestResponse is Json {
+pub data RequestResponse is Json {
   id: Text,
   building: Text,
   pattern: Text,
@@ -69,7 +69,7 @@ fn create(caller: SignedIn<Text>, request: Request, new: NewRequest) -> Response
 }
 
 // Returns the new request and its id.
-fn add_request(
+pub fn add_request(
   edit state: State,
   edit tx: Tx,
   pattern: Marking,
@@ -99,11 +99,13 @@ fn add_request(
 }
 
 fn show(caller: SignedIn<Text>, request: Request, id: Str) -> RequestResponse {
-  database.read(request, state => {
-    asked = error.found(state.requests.get(id))
-    access.permit_read(state, caller, asked.building)
-    response_for(state, id, asked)
-  })
+  database.read(request, state => view(state, caller, id))
+}
+
+pub fn view(state: State, caller: SignedIn<Text>, id: Str) -> RequestResponse {
+  asked = error.found(state.requests.get(id))
+  access.permit_read(state, caller, asked.building)
+  response_for(state, id, asked)
 }
 
 fn list_open(
@@ -112,11 +114,22 @@ fn list_open(
   id: Str,
   wanted: paging.Wanted,
 ) -> Page<RequestResponse> {
-  database.read(request, state => {
-    access.permit_read(state, caller, id)
-    rows = state.requests.all_with_key(it => it.open, id)
-    paging.of(rows.page(wanted.from, wanted.limit, (key, asked) => response_for(state, key, asked)))
-  })
+  database.read(request, state => page(state, caller, id, wanted))
+}
+
+pub fn page(
+  state: State,
+  caller: SignedIn<Text>,
+  building: Str,
+  wanted: paging.Wanted,
+) -> Page<RequestResponse> {
+  claim if succeeds {
+    every item in result.items { item.building == building }
+  }
+
+  access.permit_read(state, caller, building)
+  rows = state.requests.all_with_key(it => it.open, building)
+  paging.of(rows.page(wanted.from, wanted.limit, (key, asked) => response_for(state, key, asked)))
 }
 
 fn approve(caller: SignedIn<Text>, request: Request, id: Str) -> Response {
@@ -126,7 +139,7 @@ fn approve(caller: SignedIn<Text>, request: Request, id: Str) -> Response {
   })
 }
 
-fn add_approval(edit state: State, tx: Tx, id: Str) -> KeyRequest {
+pub fn add_approval(edit state: State, tx: Tx, id: Str) -> KeyRequest {
   claim succeeds == awaits_approval(old state, tx.user_id, id)
   claim if succeeds {
     state.requests.row(id) == result
@@ -162,7 +175,7 @@ fn withdraw(caller: SignedIn<Text>, request: Request, id: Str) -> Response {
   })
 }
 
-fn remove_request(edit state: State, tx: Tx, id: Str) {
+pub fn remove_request(edit state: State, tx: Tx, id: Str) {
   claim succeeds
     == ((old state).requests.row(id) is some(asked)
       and asked.stage is not :issued(_)

@@ -4,14 +4,14 @@ import server/verbs { Verbs }
 import ./access
 import ./keys { KeyResponse }
 import ./paging { Page, PageSize }
-import ./state { database, holder_key, Name }
+import ./state { database, holder_key, Name, State }
 
 pub fn add_routes(edit router: http.Router<Text>) {
   router.read("GET /buildings/:id/holdings", list_holdings)
   router.read("GET /buildings/:id/keys", list_history)
 }
 
-data Search is http.Query {
+pub data Search is http.Query {
   holder: Name? = none,
   from: Text = "",
   limit: PageSize = paging.usual_size,
@@ -24,17 +24,35 @@ fn list_holdings(
   id: Str,
   search: Search,
 ) -> Page<KeyResponse> {
-  database.read(request, state => {
-    access.permit_read(state, caller, id)
-    all = state.keys.all_by(it => it.holdings)
-    rows = if search.holder is some(holder) {
-      all.under((id, holder_key(holder)))
-    } else {
-      all.under(id)
-    }
+  database.read(request, state => holdings_page(state, caller, id, search))
+}
 
-    paging.of(rows.page(search.from, search.limit, (serial, key) => keys.response_for(serial, key)))
-  })
+pub fn holdings_page(
+  state: State,
+  caller: SignedIn<Text>,
+  building: Str,
+  search: Search,
+) -> Page<KeyResponse> {
+  claim if succeeds {
+    every item in result.items { item.building == building }
+  }
+
+  access.permit_read(state, caller, building)
+  all = state.keys.all_by(it => it.holdings)
+  rows = if search.holder is some(holder) {
+    all.under((building, holder_key(holder)))
+  } else {
+    all.under(building)
+  }
+
+  found = rows.page(search.from, search.limit, (serial, key) => keys.response_for(serial, key))
+
+  // The proof doesn't follow a range of this index, so the claim rests on this check.
+  if found.items.any(item => item.building != building) {
+    panic("the range has only this building's keys")
+  }
+
+  paging.of(found)
 }
 
 // Every key that was ever issued, by serial number.
@@ -44,9 +62,20 @@ fn list_history(
   id: Str,
   wanted: paging.Wanted,
 ) -> Page<KeyResponse> {
-  database.read(request, state => {
-    access.permit_read(state, caller, id)
-    rows = state.keys.all_with_key(it => it.building, id)
-    paging.of(rows.page(wanted.from, wanted.limit, (serial, key) => keys.response_for(serial, key)))
-  })
+  database.read(request, state => history_page(state, caller, id, wanted))
+}
+
+pub fn history_page(
+  state: State,
+  caller: SignedIn<Text>,
+  building: Str,
+  wanted: paging.Wanted,
+) -> Page<KeyResponse> {
+  claim if succeeds {
+    every item in result.items { item.building == building }
+  }
+
+  access.permit_read(state, caller, building)
+  rows = state.keys.all_with_key(it => it.building, building)
+  paging.of(rows.page(wanted.from, wanted.limit, (serial, key) => keys.response_for(serial, key)))
 }

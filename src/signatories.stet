@@ -17,7 +17,7 @@ pub fn add_routes(edit router: http.Router<Text>) {
   router.write("DELETE /buildings/:id/signatories/:name", remove)
 }
 
-data SignatoryResponse is Json { id: Text, name: Text, since: Moment }
+pub data SignatoryResponse is Json { id: Text, name: Text, since: Moment }
 
 fn list(
   caller: SignedIn<Text>,
@@ -25,13 +25,24 @@ fn list(
   id: Str,
   wanted: paging.Wanted,
 ) -> Page<SignatoryResponse> {
-  database.read(request, state => {
-    access.permit_read(state, caller, id)
-    rows = state.signatories.all().under(id)
-    paging.of(rows.page(wanted.from, wanted.limit, ((_, person_id), appointment) => {
-      SignatoryResponse { id: person_id, name: appointment.name, since: appointment.since }
-    }))
-  })
+  database.read(request, state => page(state, caller, id, wanted))
+}
+
+pub fn page(
+  state: State,
+  caller: SignedIn<Text>,
+  building: Str,
+  wanted: paging.Wanted,
+) -> Page<SignatoryResponse> {
+  claim if succeeds {
+    every item in result.items { state.signatories.row((building, item.id)) is not none }
+  }
+
+  access.permit_read(state, caller, building)
+  rows = state.signatories.all().under(building)
+  paging.of(rows.page(wanted.from, wanted.limit, ((_, person_id), appointment) => {
+    SignatoryResponse { id: person_id, name: appointment.name, since: appointment.since }
+  }))
 }
 
 fn appoint(caller: SignedIn<Text>, request: Request, id: Str, name: Str) -> Response {
@@ -42,7 +53,7 @@ fn appoint(caller: SignedIn<Text>, request: Request, id: Str, name: Str) -> Resp
 }
 
 // Appointing someone who's already a signatory changes nothing.
-fn begin_appointment(edit state: State, edit tx: Tx, building: Str, name: Str) {
+pub fn begin_appointment(edit state: State, edit tx: Tx, building: Str, name: Str) {
   spec named = (old tx).members.by_name(name)
   claim if access.owns(old state, (old tx).user_id, building)
       and named is not none
@@ -76,7 +87,7 @@ fn remove(caller: SignedIn<Text>, request: Request, id: Str, name: Str) -> Respo
 }
 
 // A name that isn't a signatory's is refused, so that a slip can't look like a removal.
-fn end_appointment(edit state: State, edit tx: Tx, building: Str, name: Str) -> Response {
+pub fn end_appointment(edit state: State, edit tx: Tx, building: Str, name: Str) -> Response {
   spec named = (old tx).members.by_name(name)
   claim succeeds
     == (access.owns(old state, (old tx).user_id, building)
