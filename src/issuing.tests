@@ -1,7 +1,8 @@
 import tasks
 import server/scenarios
 import ./scenes {
-  ask, new_locksmith, new_site, put_limit, refusal, send_approval, send_issue, Site, with_server,
+  ask, log_in, new_locksmith, new_site, put_limit, refusal, send_approval, send_issue, Site,
+  with_server,
 }
 
 with scenarios
@@ -128,6 +129,44 @@ test "once the owner hears that a signatory is removed, an issue that's under wa
 
     expect keys_out(mill) == out_at_removal
     expect outcomes([issued]) == [if out_at_removal == 1 { "201" } else { "409 approval_lapsed" }]
+  })
+}
+
+test "once a locksmith is dismissed or the limit is lowered, an issue that's under way adds no key" {
+  with_server(() => {
+    (mill, manager) = (new_site("mill"), log_in("manager"))
+    id = mill.approved_request("Hana")
+    dismisses = each(true, false)
+    (out_when_stopped, issued) = simulate(
+      only: [],
+      () => tasks.all(
+        () => {
+          if dismisses {
+            expect manager.delete("/locksmiths/mill-locksmith").status() == 204
+          } else {
+            expect put_limit(mill.owner, mill.pattern, 0).status() == 200
+          }
+
+          keys_out(mill)
+        },
+        () => send_issue(mill.locksmith, id, "S-1", "Hana"),
+      ),
+    )
+
+    expect keys_out(mill) == out_when_stopped
+
+    // A dismissal can come before the locksmith's request is signed in, or after.
+    refusals: List<Text> = if dismisses {
+      ["404 not_found", "403 right_ended"]
+    } else {
+      ["409 limit_reached"]
+    }
+
+    expect if out_when_stopped == 1 {
+      issued.status() == 201
+    } else {
+      refusals.has(refusal(issued))
+    }
   })
 }
 
