@@ -68,19 +68,34 @@ A refusal is `{"error": CODE, "message": …}`. An issue is refused with 409 and
 
 These are proved of every change that any route makes, and checked again as each is saved (src/rules.stet):
 
-- A key is issued only if its approver is a signatory of that building at that moment.
+- A key is issued only if its approver is a signatory of that building at that moment, under the appointment in which they approved.
 - One approval gets one key, of the pattern and for the holder that were approved.
 - No key is issued over its pattern's limit. Every key that's neither returned nor destroyed counts, and only its return frees a lost key's place.
 - A serial number's record is never removed or given to another key. It can only gain a loss, a return and a destruction.
 - Only the owner changes a building's signatories and limits. Only a signatory approves, and in their own name. Only a locksmith registers a building or a pattern, or records an issue, a return or a destruction.
+- Only a building's people ask for a key, withdraw a request, undo an approval or report a loss.
+- A request, an approval, an issue, a loss, a return and a destruction are each stamped with the caller's name and the time of that change.
 
-It's also proved that the issuing step refuses no key that meets all of its conditions, and that the check for reading a building's records passes just its people.
+It's also proved that no route changes an account's role unless it has checked that the caller is the manager, and that none makes anyone a manager.
 
-The proofs trust the server library for sign-in, for saving, and for running changes one at a time. These are only tested:
+These are proved of the function that does each route's work. That the route calls it with what was sent, and sends back its answer, is only tested.
 
-- Locksmiths who work at once, a removal during an issue, and crashes, power cuts and a full disk.
-- That every read makes its check, so that one building's people learn nothing of another's keys.
-- That an approval stays lapsed when its signatory is appointed again.
+- **What's due is done.** An appointment, a removal, a new limit, a request, an approval, a withdrawal, an issue, a loss, a return or a destruction that meets its conditions isn't refused, and is then in the register. So a removal that answers 204 has ended that appointment, and no other. A repeat under the same `Idempotency-Key` only gets the first answer, and does nothing.
+- **A removal and a new limit ask the store to save them even if it's full.** That it then does is only tested, by filling the built server's memory (test/full.stet). A disk that refuses every write refuses these too.
+- **Outsiders get nothing** (src/privacy.stet). Someone who has no part in a building gets the same 404 from each route that names it, or one of its patterns, requests or keys, as if that didn't exist. This covers the routes that are listed in that file, and says nothing of timing.
+- **A building's lists** of signatories, patterns, requests and issued keys have no other building's rows.
+
+Two rules are proved only because the code checks for them on every call, and would answer 500 if the check failed:
+
+- An approval stays lapsed, whoever is appointed later. Each appointment checks that no approval already has its id.
+- A building's holdings have no other building's keys.
+
+The proofs trust the server library for sign-in, for its tables and their saving, and for running changes one at a time. They don't cover a call that panics. These are only tested:
+
+- Locksmiths who work at once; a removal, a dismissal or a lowered limit during an issue; and crashes, power cuts and a full disk.
+- That the replies about someone's own building don't depend on another's keys, as through a count or an order. The tests compare what's sent, with and without a secret, to another building's people, a removed signatory, a dismissed locksmith and a caller who isn't signed in.
+- That someone who has lost their part can't have an old reply sent again.
+- Signing in, and that logging out ends a token.
+- That hiring, dismissing, and registering a building or a pattern work when they should.
 - That "ab-1" and "AB-1" are one serial number.
-- That only the manager hires and dismisses locksmiths.
-- What replies and lists contain, and the quotas. test/run.stet has the built server issue 9,000 keys from 10,000 requests, 64 at a time, and then kills it.
+- The rest of what replies and lists contain, including that a list leaves nothing out, and the quota of signatories. test/run.stet has the built server issue 9,000 keys from 10,000 requests, 64 at a time, and then kills it.
