@@ -76,7 +76,7 @@ These are proved of every change that any route makes, and checked again as each
 - Only a building's people ask for a key, withdraw a request, undo an approval or report a loss.
 - A request, an approval, an issue, a loss, a return and a destruction are each stamped with the caller's name and the time of that change.
 
-It's also proved that no route changes an account's role unless it has checked that the caller is the manager, and that none makes anyone a manager.
+It's also proved that no route changes an existing account's role unless it has checked that the caller is the manager, and that none changes it to manager.
 
 These are proved of the function that does each route's work. That the route calls it with what was sent, and sends back its answer, is only tested.
 

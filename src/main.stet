@@ -24,7 +24,7 @@ import ./signatories
 import ./state { database, locksmith_role, manager_role }
 
 // Accounts aren't in the State, so its rules can't say this: only the manager hires and dismisses,
-// and no route makes anyone a manager.
+// and nobody is promoted to manager.
 claim before members.set_role(_, _, role, _, _) inside http.run_route {
   access.permit_manager returned _ and role < manager_role
 }

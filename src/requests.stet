@@ -143,7 +143,9 @@ pub fn add_approval(edit state: State, tx: Tx, id: Str) -> KeyRequest {
   claim succeeds == awaits_approval(old state, tx.user_id, id)
   claim if succeeds {
     state.requests.row(id) == result
-      and result.stage is :approved(_)
+      and result.stage is :approved(approval)
+      and approval.given.by.id == tx.user_id
+      and not state.has_lapsed(result)
       and state.requests.differs_only_at((old state).requests, id)
   }
 
