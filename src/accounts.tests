@@ -30,3 +30,12 @@ test "only an account's own password gets its token" {
     expect scenes.log_in("olga").get("/me/owned").status() == 200
   })
 }
+
+test "an email address can't be an account's name, since nothing shows whose it is" {
+  with_server(() => {
+    form = "name=olga@example.com&password=olga+password"
+    refused = anonymous().post("/join", form, :form)
+    expect refused.status() == 400 and refused.text_at("field") == "name"
+    expect anonymous().post("/login", form, :form).status() == 401
+  })
+}
