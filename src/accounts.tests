@@ -1,5 +1,6 @@
-import server/scenarios { anonymous, kill, power_loss, start }
-import ./scenes { new_site, put_limit, sign_up, with_server }
+import json
+import server/scenarios { anonymous, as_user, kill, power_loss, start }
+import ./scenes { new_site, put_limit, register_building, sign_up, with_server }
 
 with scenarios
 
@@ -37,5 +38,30 @@ test "an email address can't be an account's name, since nothing shows whose it 
     refused = anonymous().post("/join", form, :form)
     expect refused.status() == 400 and refused.text_at("field") == "name"
     expect anonymous().post("/login", form, :form).status() == 401
+  })
+}
+
+// A name is matched by the library and sent in a path, and either could lose an odd one.
+test "whoever can join can be given each part, and can lose it again" {
+  set_time_limit(120s)
+  (before, after) = each(("", "a"), ("a", "b"), ("a", ""), ("", ""))
+  with_server(() => {
+    (mill, manager) = (new_site("mill"), scenes.log_in("manager"))
+    for char in ` !"#$%&'()*+,-./:;<=>?@[\]^_{|}~0Zéßİı𠮷＠`.chars {
+      name = "{before}{char}{after}"
+      login = json.object().put("name", name).put("password", "a long password").finish()
+      reply = anonymous().post("/join", login)
+      if reply.status() == 400 and char is ' ' | '/' | '.' | '@' { continue }
+
+      (person, in_path) = (as_user(name).with_login(reply), name.percent_encode())
+      expect register_building(manager, "Barn", name).status() == 201
+      expect person.get("/me/owned").int_at("items.size") == 1
+      expect mill.appoint(in_path).status() == 204 and person.get(mill.path()).status() == 200
+      expect mill.remove(in_path).status() == 204 and person.get(mill.path()).status() == 404
+      for (method, status) in [("PUT", 200), ("DELETE", 403)] {
+        expect manager.call(method, "/locksmiths/{in_path}", "").status() == 204
+        expect person.get("/buildings").status() == status
+      }
+    }
   })
 }
