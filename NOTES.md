@@ -33,6 +33,7 @@ SPEC.md doesn't settle these. Each has the answer that the program uses for now.
 - A returned key can be destroyed, but not reported lost. Recording the same step twice gets 409.
 - A key that was recorded by mistake can't be corrected. Take it back and issue another, under a new serial number.
 - Anyone may sign up under any free name, so check an account's name with its person before you give it a right.
+- Joining under an email address, or any name with an @ after its first character, gets 400. An older account with such a name can't be given a right, so its person has to join again.
 - Accounts, buildings and patterns are never renamed or removed, and a password can't be changed or reset.
 - A building has at most 1,000 signatories, and 10,000 requests that have no key yet.
 - When the store's memory is full, a change that adds data gets 507, but an owner can still remove a signatory or lower a limit. If the shop's own changes have used up the reserve as well, send those two without an `Idempotency-Key`.

@@ -18,7 +18,12 @@ pub fn add_routes(edit router: http.Router<Text>) {
 
 // server/members limits the rate of these two itself.
 fn join(_: Anyone<NoLimit>, request: Request) -> Response {
-  members.sign_up_by_name(request, database)
+  login = members.login_in(request, "name")
+  members.sign_up_and_log_in(request, login, database, (saved_state.Draft { tx, .. }, member) => {
+    // The library won't find an email address until it's confirmed, and this server sends no mail.
+    findable = tx.members.by_name(member.name)
+    error.check_field("name", findable, "can't be an email address").to_response()
+  })
 }
 
 fn log_in(_: Anyone<NoLimit>, request: Request) -> Response {
