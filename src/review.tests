@@ -1,5 +1,5 @@
 import server/scenarios { TestClient }
-import ./scenes { new_site, put_limit, send_event, Site, with_server }
+import ./scenes { ask, new_site, put_limit, send_event, Site, with_server }
 
 with scenarios
 
@@ -45,5 +45,25 @@ test "the history keeps the keys that were returned or destroyed" {
     mill = site_with_keys()
     expect listed(mill.owner, "{mill.path()}/keys?")
       == "S-0 held, S-1 held, S-2 held, S-3 lost, S-4 returned, S-5 destroyed"
+  })
+}
+
+test "a holder's keys are all found, though the name was pasted with characters that don't show" {
+  with_server(() => {
+    mill = new_site("mill")
+    _ = put_limit(mill.owner, mill.pattern, 9)
+    for at, holder in ["Hana Ito", "Hana\u{a0}Ito", "Hana Ito\u{200b}", "Hana  Ito", "Han aIto"] {
+      expect mill.issue("S-{at}", holder).status() == 201
+    }
+
+    expect listed(mill.owner, "{mill.path()}/holdings?holder=Hana+Ito&")
+      == "S-0 held, S-1 held, S-2 held, S-3 held"
+  })
+}
+
+test "no key is asked for in a name that looks blank" {
+  with_server(() => {
+    mill = new_site("mill")
+    expect ask(mill.signatory, mill.pattern, "\u{200b}").status() == 400
   })
 }
