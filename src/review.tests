@@ -1,5 +1,6 @@
+import unicode
 import server/scenarios { TestClient }
-import ./scenes { ask, new_site, put_limit, send_event, Site, with_server }
+import ./scenes { ask, new_site, put_limit, register_building, send_event, Site, with_server }
 
 with scenarios
 
@@ -65,5 +66,36 @@ test "no key is asked for in a name that looks blank" {
   with_server(() => {
     mill = new_site("mill")
     expect ask(mill.signatory, mill.pattern, "\u{200b}").status() == 400
+  })
+}
+
+// The first and the last character in each of the property's ranges.
+fn samples_of(property: Str) -> List<Char> {
+  codes = unicode.property_ranges(property) else panic("Unicode has that property")
+  codes.filter_map(code => Char.of(u32(code)))
+}
+
+test "no character that doesn't show can hide a holder's key, or pass for a name" {
+  set_time_limit(120s)
+  blank_braille = '\u{2800}'
+  gaps = samples_of("White_Space") + [blank_braille]
+  unseen = samples_of("Default_Ignorable_Code_Point")
+  spellings = gaps.flat_map(gap => ["José{gap}Ito", "{gap}José {gap}Ito{gap}"])
+    + unseen.flat_map(char => ["Jose{char}\u{301} Ito", "{char} José {char} Ito {char}"])
+
+  with_server(() => {
+    mill = new_site("mill")
+    _ = put_limit(mill.owner, mill.pattern, spellings.size)
+    for char in gaps + unseen {
+      expect ask(mill.owner, mill.pattern, "{char} {char}").status() == 400
+      expect register_building(mill.locksmith, "{char}", mill.owner.name).status() == 400
+    }
+
+    allowed = spellings.filter(holder => not holder.chars.any(char => char.is_unsafe_to_print()))
+    for at, holder in allowed { expect mill.issue("S-{at}", holder).status() == 201 }
+    for holder in allowed + ["José Ito"] {
+      found = mill.owner.get("{mill.path()}/holdings?limit=200&holder={holder.percent_encode()}")
+      expect found.int_at("items.size") == allowed.size
+    }
   })
 }
