@@ -6,7 +6,7 @@ import server/verbs { Verbs }
 import ./access
 import ./accounts
 import ./paging { Page }
-import ./state { Building, database, Name, Person, State }
+import ./state { Building, database, Person, State, VisibleName }
 
 pub fn add_routes(edit router: http.Router<Text>) {
   router.write("POST /buildings", register)
@@ -22,7 +22,7 @@ fn response_for(id: Str, building: Building) -> BuildingResponse {
   BuildingResponse { id, name: building.name, owner: building.owner }
 }
 
-data NewBuilding is Json { name: Name, owner: Text }
+data NewBuilding is Json { name: VisibleName, owner: Text }
 
 fn register(caller: Staff<Text>, request: Request, new: NewBuilding) -> Response {
   database.write(request, caller, (state, tx) => {

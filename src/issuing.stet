@@ -8,13 +8,13 @@ import ./accounts
 import ./keys
 import ./marking { Marking }
 import ./requests
-import ./state { database, Key, locksmith_role, Name, State }
+import ./state { database, Key, locksmith_role, Name, State, VisibleName }
 
 pub fn add_routes(edit router: http.Router<Text>) {
   router.write("POST /requests/:id/issue", create)
 }
 
-data NewKey is Json { serial: Text, holder: Name }
+data NewKey is Json { serial: Text, holder: VisibleName }
 
 // The checks and the new key are in one change, and changes run one at a time. So nobody can take
 // the last place, or remove the approver, in between.

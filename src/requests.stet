@@ -8,7 +8,7 @@ import ./access
 import ./accounts
 import ./marking { Marking }
 import ./paging { Page }
-import ./state { Approval, database, KeyRequest, Name, Stamp, State }
+import ./state { Approval, database, KeyRequest, Name, Stamp, State, VisibleName }
 
 const max_open_per_building = 10_000
 
@@ -58,7 +58,7 @@ pub fn stands(state: State, building: Str, approval: Approval) -> Bool {
     and appointment.id == approval.appointment
 }
 
-data NewRequest is Json { pattern: Text, holder: Name }
+data NewRequest is Json { pattern: Text, holder: VisibleName }
 
 fn create(caller: SignedIn<Text>, request: Request, new: NewRequest) -> Response {
   pattern = marking.in_field("pattern", new.pattern)

@@ -20,6 +20,23 @@ fn is_name(text: Str) -> Bool {
     and not text.chars.any(char => char.is_unsafe_to_print())
 }
 
+// What a caller may send. A row keeps the looser type, or one that's older than this rule wouldn't
+// load.
+pub type VisibleName = Name where not visible_words(it).is_empty(), "can't look blank"
+
+const blank_braille = '\u{2800}'
+
+// What a reader sees of a name: its words, with one plain space between each two.
+fn visible_words(name: Str) -> Text {
+  var shown = ""
+  for char in name.chars {
+    if not unicode.is_default_ignorable(char) { shown.push_char(char) }
+  }
+
+  words = unicode.split_where(shown, char => char.is_space() or char == blank_braille)
+  words.filter(word => not word.is_empty()).join(" ")
+}
+
 // An account. It's never renamed or removed, so a row can keep its name.
 pub data Person is Json { id: Text, name: Text }
 
@@ -108,8 +125,8 @@ pub fn Key.status(self) -> KeyStatus {
   if @lost is not none { :lost } else { :held }
 }
 
-// Holders are free text, so a review ignores their case and the spaces around them.
-pub fn holder_key(holder: Str) -> Text { unicode.name_key(holder) }
+// Holders are free text, so a review ignores their case, their spacing and what doesn't show.
+pub fn holder_key(holder: Str) -> Text { unicode.name_key(visible_words(holder)) }
 
 pub data KeyIndexes {
   building: store.Index<Text>,
