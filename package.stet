@@ -8,3 +8,7 @@ limits src/main.stet
   may edit ($DATA or data) including $MORE_DATA
   // So every change has its rules proved, and one that answers 2xx has been saved.
   nobody may use saved_state.Tx.skip_proof, saved_state.Tx.rollback, saved_state.Tx.dry_run
+  // The rules go by who the caller is, so no code may take over an account or act in its name.
+  nobody may use members.set_password, saved_state.Tx.act_for
+  // Rows keep their people's names, and a name that came free could be taken by someone else.
+  nobody may use members.set_name, members.change_name, members.remove_account, members.delete_account

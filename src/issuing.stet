@@ -27,10 +27,15 @@ fn create(caller: SignedIn<Text>, request: Request, id: Str, new: NewKey) -> Res
 }
 
 pub fn issue(edit state: State, tx: Tx, request_id: Str, serial: Marking, holder: Name) -> Key {
-  // The rules say what's never issued. This adds that nothing else is refused.
+  // The rules say what's never issued. This adds that nothing else is refused, and that the key
+  // they judge is the one that the locksmith described.
   claim if is_due(old state, tx, request_id, serial, holder) { succeeds }
   claim if succeeds {
-    state.keys.row(serial) == result and result.issued.by.id == tx.user_id
+    state.keys.row(serial) == result
+      and result.request == request_id
+      and result.holder == holder
+      and result.issued.by.id == tx.user_id
+      and state.keys.differs_only_at((old state).keys, serial)
   }
 
   var asked = requests.open_request(state, tx, request_id, :issue)

@@ -67,6 +67,15 @@ pub fn begin_appointment(edit state: State, edit tx: Tx, building: Str, name: St
       and state.signatories.differs_only_at((old state).signatories, (building, member.id))
   }
 
+  // The owner reads a signatory's name in the list, and removes them by it.
+  claim if succeeds and named is some(member) {
+    if (old state).signatories.row((building, member.id)) is some(earlier) {
+      state.signatories.row((building, member.id)) == earlier
+    } else {
+      state.signatories.row((building, member.id))?.name == member.name
+    }
+  }
+
   access.permit_change(state, tx, building, :appoint)
   person = accounts.person_named(tx, name)
   if state.signatories.has((building, person.id)) { return }

@@ -143,6 +143,15 @@ pub KeyIndexes is store.Indexes<Marking, Key> {
           or (pattern == key.pattern and key.returned is none and key.destroyed is none))
     }
 
+    // The owner's review is read from this one, so it has to have the same keys.
+    claim every entry: (Text, Text) {
+      @holdings.has(entry)
+        == ((old @holdings).has(entry)
+          or (entry == (key.building, holder_key(key.holder))
+            and key.returned is none
+            and key.destroyed is none))
+    }
+
     @building.add(key.building)
     if key.status().is_out {
       @unreturned.add(key.pattern)
