@@ -1,5 +1,5 @@
-// An owner can still stop keys from being issued once the store is full. A scene can't show that:
-// it has no memory limit, and its full disk refuses every write.
+// An owner and the manager can still stop keys from being issued once the store is full. A scene
+// can't show that: it has no memory limit, and its full disk refuses every write.
 import exec
 import json
 import tasks
@@ -30,16 +30,20 @@ fn fill_store(client: web.Client, patterns: [Str]) {
 }
 
 fn main() {
-  server = start([exec.Variable { name: "STET_MEMORY", value: "64M" }])
-  (shop, owner) = (sign_in("/login", "manager"), sign_in("/join", "olga"))
-  signatory = sign_in("/join", "sam")
+  // With under 112M, the library keeps no memory for checking a password.
+  server = start([exec.Variable { name: "STET_MEMORY", value: "128M" }])
+  shop = sign_in("/login", "manager")
+  var owner = sign_in("/join", "olga")
+  (signatory, locksmith) = (sign_in("/join", "sam"), sign_in("/join", "lou"))
+  ensure(status_of(shop, "PUT", "/locksmiths/lou") == 204, "no locksmith")
   mill = add_building(shop, "A")
   ensure(status_of(owner, "PUT", "/patterns/A/limit", `{"limit":2}`) == 200, "no limit")
   ensure(status_of(owner, "PUT", "/buildings/{mill}/signatories/sam") == 204, "no signatory")
 
-  fillers: List<Str> = ["B", "C", "D", "E", "F", "G", "H", "I"]
+  fillers: List<Str> = ["B", "C", "D", "E", "F", "G", "H", "I", "J", "K", "L", "M"]
   for pattern in fillers { _ = add_building(shop, pattern) }
   fill_store(owner, fillers)
+  owner = sign_in("/login", "olga")  // A token lasts 30 days, so hers may well have ended.
 
   // The idempotency key is stored, so even a change that adds no row needs room.
   lowered = status_of(owner, "PUT", "/patterns/A/limit", `{"limit":0}`, idempotency_key: "lower")
@@ -49,5 +53,9 @@ fn main() {
     status_of(owner, "DELETE", "/buildings/{mill}/signatories/sam", idempotency_key: "remove")
   ensure(removed == 204, "a full store stopped a removal")
   ensure(status_of(signatory, "GET", "/buildings/{mill}") == 404, "the signatory is still there")
+
+  dismissed = status_of(shop, "DELETE", "/locksmiths/lou", idempotency_key: "dismiss")
+  ensure(dismissed == 204, "a full store stopped a dismissal")
+  ensure(status_of(locksmith, "GET", "/buildings/{mill}") == 404, "the locksmith is still there")
   ensure(exec.stop(server, :term, 10s) is :exited(0), "the server didn't stop cleanly")
 }
