@@ -9,6 +9,9 @@ An HTTP service in which a locksmith shop records the restricted keys that it co
 
 It listens on `HOST` (127.0.0.1) and `PORT` (8080), and keeps its data in the folder `DATA` (data). Set `HOSTS` to its public names if it has any. The two `MANAGER_` settings create the shop's manager, who hires the locksmiths and is one too. They're only needed the first time.
 
+- It speaks plain HTTP, so put it behind a proxy that has TLS and sends `X-Forwarded-For`, and set `STET_BEHIND_PROXY=https`. Without that setting all callers count as one address, and anyone can keep an owner from logging in by sending wrong passwords.
+- The data is held in memory too. If you limit that, by `STET_MEMORY` or a container, allow at least 128M. With less than 112M nobody can log in once the store is full, and at 32M a full server stops answering.
+
 This issues a key, reports it lost, and shows who holds what:
 
 ```sh
@@ -76,14 +79,15 @@ These are proved of every change that any route makes, and checked again as each
 - Only a building's people ask for a key, withdraw a request, undo an approval or report a loss.
 - A request, an approval, an issue, a loss, a return and a destruction are each stamped with the caller's name and the time of that change.
 
-It's also proved that no route changes an existing account's role unless it has checked that the caller is the manager, and that none changes it to manager.
+It's also proved that no route changes an existing account's role unless it has checked that the caller is the manager, and that none changes it to manager. package.stet forbids the library's calls that rename or remove an account, or set another's password.
 
 These are proved of the function that does each route's work. That the route calls it with what was sent, and sends back its answer, is only tested.
 
-- **What's due is done.** An appointment, a removal, a new limit, a request, an approval, a withdrawal, an issue, a loss, a return or a destruction that meets its conditions isn't refused, and is then in the register. So a removal that answers 204 has ended that appointment, and no other. A repeat under the same `Idempotency-Key` only gets the first answer, and does nothing.
+- **What's due is done.** An appointment, a removal, a new limit, a request, an approval, a withdrawal, an issue, a loss, a return or a destruction that meets its conditions isn't refused, and is then in the register. So a removal that answers 204 has ended that appointment, and no other. An issued key is for the request, the serial number and the holder that the locksmith gave, and a new signatory is listed under their account's name. A repeat under the same `Idempotency-Key` only gets the first answer, and does nothing.
 - **A removal and a new limit ask the store to save them even if it's full.** That it then does is only tested, by filling the built server's memory (test/full.stet). A disk that refuses every write refuses these too.
 - **Outsiders get nothing** (src/privacy.stet). Someone who has no part in a building gets the same 404 from each route that names it, or one of its patterns, requests or keys, as if that didn't exist. This covers the routes that are listed in that file, and says nothing of timing.
 - **A building's lists** of signatories, patterns, requests and issued keys have no other building's rows.
+- **The index behind the holdings** has every key that's neither returned nor destroyed, and no other. Reading a list out of it is only tested.
 
 Two rules are proved only because the code checks for them on every call, and would answer 500 if the check failed:
 
@@ -95,7 +99,7 @@ The proofs trust the server library for sign-in, for its tables and their saving
 - Locksmiths who work at once; a removal, a dismissal or a lowered limit during an issue; and crashes, power cuts and a full disk.
 - That the replies about someone's own building don't depend on another's keys, as through a count or an order. The tests compare what's sent, with and without a secret, to another building's people, a removed signatory, a dismissed locksmith and a caller who isn't signed in.
 - That someone who has lost their part can't have an old reply sent again.
-- Signing in, and that logging out ends a token.
+- Signing in, that logging out ends a token, and that whoever can join can be given each part.
 - That hiring, dismissing, and registering a building or a pattern work when they should.
-- That "ab-1" and "AB-1" are one serial number.
+- That "ab-1" and "AB-1" are one serial number, that a review finds a holder whatever the case, spacing or invisible characters, and that a name that looks blank is refused.
 - The rest of what replies and lists contain, including that a list leaves nothing out, and the quota of signatories. test/run.stet has the built server issue 9,000 keys from 10,000 requests, 64 at a time, and then kills it.
