@@ -99,3 +99,15 @@ test "no character that doesn't show can hide a holder's key, or pass for a name
     }
   })
 }
+
+test "a Turkish holder's keys are all found, though the name was typed in capitals" {
+  with_server(() => {
+    mill = new_site("mill")
+    for at, holder in ["Ali Yılmaz", "ALİ YILMAZ"] {
+      expect mill.issue("S-{at}", holder).status() == 201
+    }
+
+    expect listed(mill.owner, "{mill.path()}/holdings?holder={"Ali Yılmaz".percent_encode()}&")
+      == "S-0 held, S-1 held"
+  })
+}
