@@ -1,6 +1,7 @@
 import unicode
 import server/scenarios { TestClient }
 import ./scenes { ask, new_site, put_limit, register_building, send_event, Site, with_server }
+import ./state { holder_key }
 
 with scenarios
 
@@ -110,4 +111,29 @@ test "a Turkish holder's keys are all found, though the name was typed in capita
     expect listed(mill.owner, "{mill.path()}/holdings?holder={"Ali Yılmaz".percent_encode()}&")
       == "S-0 held, S-1 held"
   })
+}
+
+// By Unicode's default rules, and by those of Turkish and Azerbaijani.
+fn in_each_case(name: Str) -> List<Text> {
+  [
+    unicode.upper(name),
+    unicode.lower(name),
+    unicode.upper(name.replace("i", "İ")),
+    unicode.lower(name.replace("I", "ı").replace("İ", "i")),
+  ]
+}
+
+test "a holder is the same one in either case, for every letter that has two" {
+  for code in 0..=0x10ffff {
+    char = Char.of(u32(code)) else continue
+    if not (unicode.is_upper(char) or unicode.is_lower(char)) { continue }
+    for name in ["{char}", "A{char}", "{char}\u{301}a"] {
+      for spelling in in_each_case(name) { expect holder_key(spelling) == holder_key(name) }
+    }
+  }
+}
+
+test "holders whose names differ by an accent are kept apart" {
+  names = ["Zita", "Żita", "Zíta", "Zïta", "Zitȧ"]
+  expect Set.of(names.map(name => holder_key(name))).size == names.size
 }
