@@ -28,7 +28,7 @@ SPEC.md doesn't settle these. Each has the answer that the program uses for now.
 - One server is one shop, and its serial numbers and pattern codes are unique across all of its buildings.
 - A serial number or a pattern's code is 1 to 64 of A-Z, 0-9, "-" and ".", and doesn't start with ".". Case and the spaces around it are ignored, but "1-23" and "12-3" are different.
 - A building's or a holder's name is one line of up to 200 characters, and can't be just spaces and invisible characters. A holder needs no account.
-- The holder that a locksmith records has to match the request exactly. A review ignores case, invisible characters, the spaces around the name, and the kind and number of those between its words. It doesn't match letters that only look alike.
+- The holder that a locksmith records has to match the request exactly. A review ignores case, invisible characters, the spaces around the name, and the kind and number of those between its words. It takes the Turkish ı and İ for i. Accents and punctuation count, and it doesn't match characters that only look alike, as in "O'Neil" and "O’Neil".
 - An approval doesn't reserve a place, and doesn't expire. A request that's approved can't be approved again unless that has lapsed.
 - An owner may set a limit below the number of keys that are out. No more are issued until there's room.
 - Removing a signatory doesn't affect the keys that were already issued on their approval.

@@ -113,12 +113,13 @@ test "a Turkish holder's keys are all found, though the name was typed in capita
   })
 }
 
-// By Unicode's default rules, and by those of Turkish and Azerbaijani.
+// By Unicode's default rules, and by those of Turkish and Azerbaijani. Accents are put in order
+// first, or one after a Greek iota subscript would move to the capital that the subscript becomes.
 fn in_each_case(name: Str) -> List<Text> {
   [
-    unicode.upper(name),
+    unicode.upper(unicode.nfd(name)),
     unicode.lower(name),
-    unicode.upper(name.replace("i", "İ")),
+    unicode.upper(unicode.nfd(name.replace("i", "İ"))),
     unicode.lower(name.replace("I", "ı").replace("İ", "i")),
   ]
 }

@@ -125,8 +125,15 @@ pub fn Key.status(self) -> KeyStatus {
   if @lost is not none { :lost } else { :held }
 }
 
+const dot_above = '\u{307}'
+
 // Holders are free text, so a review ignores their case, their spacing and what doesn't show.
-pub fn holder_key(holder: Str) -> Text { unicode.name_key(visible_words(holder)) }
+pub fn holder_key(holder: Str) -> Text {
+  folded = unicode.nfd(unicode.name_key(visible_words(holder)))
+
+  // Turkish pairs I with ı, and İ with i, so all four have to be one letter.
+  unicode.nfc(folded.replace("ı", "i").replace("i{dot_above}", "i"))
+}
 
 pub data KeyIndexes {
   building: store.Index<Text>,
