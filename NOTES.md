@@ -8,7 +8,7 @@ SPEC.md doesn't settle these. Each has the answer that the program uses for now.
 - **Does an approval come back if its signatory is removed and appointed again?** No. The request needs a new approval.
 - **May a returned key be issued again?** No. That couldn't be told from stamping its serial number on a second key.
 - **Who says who owns a building?** The shop does, as a locksmith registers it. Otherwise anyone could claim a building and approve its keys. The spec has no sale of a building, so its owner never changes.
-- **Should a building have a daily allowance of changes?** It has none. The reply to each change with an `Idempotency-Key` is kept in memory for a day, at up to 2 KB, and for up to 100,000 changes an account. One account is stopped before it harms others. But an owner who appoints many accounts can have them ask and withdraw until the store is full, and then no customer can ask for a key for up to a day. An allowance would stop that, but would also refuse a large building's busiest day.
+- **Should a building have a daily allowance of changes?** It has none. The reply to each change with an `Idempotency-Key` is kept in memory for a day, at up to 2 KB, and for up to 100,000 changes an account. So a building's people can ask and withdraw until the store is full, and then no customer can ask for a key for up to a day. With 128M of memory one account can do that alone. With 512M it takes several, but an owner can appoint them. An allowance would stop that, but would also refuse a large building's busiest day.
 - **What happens when a password is stolen or forgotten, or a manager leaves?** Nothing can be done. A password can't be changed, an account can't be disabled, and one manager can't dismiss another. So whoever has an owner's password can appoint signatories and raise limits for good. A reset by the manager would mend that, but would let the shop approve keys in anyone's name.
 - **May a building or a pattern that was registered by mistake be corrected?** No, so a pattern's code stays with the wrong building or owner. The shop could be allowed to remove one that has no keys yet.
 - **Should the shop vouch for an account before it gets a right?** It doesn't. Anyone may join under any free name, even one that only looks like another's, such as "olga" with a Cyrillic "о". So check a name with its person first.
@@ -38,6 +38,7 @@ SPEC.md doesn't settle these. Each has the answer that the program uses for now.
 - A key that was recorded by mistake can't be corrected. Take it back and issue another, under a new serial number.
 - Joining under an email address, or any name with an @ after its first character, gets 400. An older account with such a name can't be given a right, so its person has to join again.
 - Accounts, buildings and patterns are never renamed or removed.
+- One address can make 600 accounts at once, and 600 more each hour. Then it gets 429.
 - A token lasts 30 days. An account has up to 20, and another login ends the one that was used longest ago.
 - A building has at most 1,000 signatories, and 10,000 requests that have no key yet.
 - When the store's memory is full, a change that adds data gets 507, as a report of a loss may. An owner can still log in, remove a signatory or lower a limit, and the manager can dismiss a locksmith.

@@ -10,7 +10,7 @@ An HTTP service in which a locksmith shop records the restricted keys that it co
 It listens on `HOST` (127.0.0.1) and `PORT` (8080), and keeps its data in the folder `DATA` (data). Set `HOSTS` to its public names if it has any. The two `MANAGER_` settings create the shop's manager, who hires the locksmiths and is one too. They're only needed the first time.
 
 - It speaks plain HTTP, so put it behind a proxy that has TLS and sends `X-Forwarded-For`, and set `STET_BEHIND_PROXY=https`. Without that setting all callers count as one address, and anyone can keep an owner from logging in by sending wrong passwords.
-- The data is held in memory too. If you limit that, by `STET_MEMORY` or a container, allow at least 128M. With less than 112M nobody can log in once the store is full, and at 32M a full server stops answering.
+- The data is held in memory too. If you limit that, by `STET_MEMORY` or a container, allow at least 512M. At 128M a single signatory can fill the store for everyone. With less than 112M nobody can log in once the store is full, and at 32M a full server stops answering.
 
 This issues a key, reports it lost, and shows who holds what:
 
