@@ -36,7 +36,8 @@
 - Accounts, buildings and patterns are never renamed. An account is never removed or disabled, and a manager is never dismissed.
 - The shop doesn't vouch for accounts. Anyone may join under any free name, even one that only looks like another's, such as "olga" with a Cyrillic "о". So check a name with its person before giving it a right.
 - Changing a password takes the old one, and ends all of the account's tokens, including the one that was sent. The account keeps its role, buildings and appointments, and its approvals stand.
-- A wrong old password gets 403 `bad_password`, and repeated guesses are slowed. A new password that joining would refuse gets 400. A refusal changes nothing.
+- A wrong old password gets 403 `bad_password`, and repeated guesses are slowed as at login. A new password that joining would refuse gets 400. A refusal changes nothing.
+- After ten wrong old passwords, an account gets one try every 30 s, and 429 in between, even for the right one. Logging in isn't affected. So someone who has only stolen a token can hold up a change by guessing, until that token ends.
 - A forgotten password can't be reset, and a restart with the old `MANAGER_PASSWORD` doesn't bring that one back.
 - One address can make 600 accounts at once, and 600 more each hour. Then it gets 429.
 - A token lasts 30 days. An account has up to 20, and another login ends the one that was used longest ago.

@@ -7,8 +7,9 @@ An HTTP service in which a locksmith shop records the restricted keys that it co
     stet release
     MANAGER_NAME=manager MANAGER_PASSWORD='a long password' out/main
 
-It listens on `HOST` (127.0.0.1) and `PORT` (8080), and keeps its data in the folder `DATA` (data). Set `HOSTS` to its public names if it has any. The two `MANAGER_` settings create the shop's manager, who hires the locksmiths and is one too. They're only needed the first time.
+It listens on `HOST` (127.0.0.1) and `PORT` (8080), and keeps its data in the folder `DATA` (data). Set `HOSTS` to its public names if it has any. The two `MANAGER_` settings create the shop's manager, who hires the locksmiths and is one too. They're only needed the first time, and don't undo a change of the manager's password.
 
+- Nobody can set another's password, not even the manager, so a forgotten one can't be reset.
 - It speaks plain HTTP, so put it behind a proxy that has TLS and sends `X-Forwarded-For`, and set `STET_BEHIND_PROXY=https`. Without that setting all callers count as one address, and anyone can keep an owner from logging in by sending wrong passwords.
 - The data is held in memory too. If you limit that, by `STET_MEMORY` or a container, allow at least 512M. At 128M a single signatory can fill the store for everyone. With less than 112M nobody can log in once the store is full, and at 32M a full server stops answering.
 
@@ -39,6 +40,7 @@ Bodies are JSON. Send the token from `/join` or `/login` as `Authorization: Bear
 |-|-|-|
 | `POST /join`, `POST /login` `{name, password}` | anyone | Returns a `token`. A new account has no rights |
 | `POST /logout` | signed in | Ends that token |
+| `POST /password` `{old_password, new_password}` | signed in | Changes your own password, ends all of your tokens, and returns a new `token` |
 | `GET /healthz` | anyone | Says that the server is up |
 | `GET /accounts` | manager | Lists the accounts and their roles |
 | `PUT`, `DELETE /locksmiths/:name` | manager | Hires or dismisses a locksmith |

@@ -1,5 +1,8 @@
-// Signing up and logging in. An account can do nothing until someone gives it a part to play.
+// Signing up, logging in and changing a password. An account can do nothing until someone gives it
+// a part to play.
 import error
+import json { Json }
+import server/account
 import server/http { Anyone, NoLimit, Request, Response, SignedIn }
 import server/members
 import server/saved_state { Tx }
@@ -13,6 +16,7 @@ pub fn add_routes(edit router: http.Router<Text>) {
   router.with(members.slow, group => {
     group.write("POST /join", join)
     group.write("POST /login", log_in)
+    group.write("POST /password", change_password)
   })
 }
 
@@ -32,6 +36,21 @@ fn log_in(_: Anyone<NoLimit>, request: Request) -> Response {
 
 fn log_out(caller: SignedIn<Text>, request: Request) -> Response {
   members.log_out(request, caller, database)
+}
+
+data NewPassword is Json { old_password: account.Password, new_password: account.Password }
+
+// The library slows a guesser down. It ends the account's tokens in the change that saves the new
+// password, and adds a new one to the response.
+fn change_password(caller: SignedIn<Text>, request: Request, new: NewPassword) -> Response {
+  members.new_password(
+    request,
+    caller,
+    new.old_password,
+    new.new_password,
+    database,
+    (_, member) => { member.to_response() },
+  )
 }
 
 pub fn person_named(tx: Tx, name: Str) -> Person {

@@ -1,6 +1,9 @@
 import json
-import server/scenarios { anonymous, as_user, kill, power_loss, start }
-import ./scenes { new_site, put_limit, register_building, sign_up, with_server }
+import server/scenarios { anonymous, as_user, kill, power_loss, start, wait }
+import ./scenes {
+  mill_house, new_site, put_limit, refusal, register_building, send_issue, send_login,
+  send_password, sign_up, with_server,
+}
 
 with scenarios
 
@@ -63,5 +66,123 @@ test "whoever can join can be given each part, and can lose it again" {
         expect person.get("/buildings").status() == status
       }
     }
+  })
+}
+
+// ## Changing a password
+
+test "a new password ends the old one and every earlier token, and keeps the account's parts" {
+  with_server(() => {
+    mill = mill_house()
+    (first, second) = (mill.signatory, scenes.log_in("sam"))
+    request = mill.approved_request("Hana")
+    changed = send_password(first, "sam password", "a new password")
+    expect changed.status() == 200
+
+    for earlier in [first, second] { expect earlier.get("/me/signed-for").status() == 401 }
+    expect as_user("sam").with_login(changed).get("/me/signed-for").text_at("items.0.name")
+      == "Mill House"
+    expect send_login("sam", "sam password").status() == 401
+    expect send_login("sam", "a new password").status() == 200
+    expect send_issue(mill.locksmith, request, "MH-0001", "Hana").status() == 201
+    expect mill.owner.get(mill.path()).status() == 200
+  })
+}
+
+test "a change of password that's refused changes nothing" {
+  with_server(() => {
+    olga = mill_house().owner
+    for wrong in ["not her password", "sam password"] {
+      expect refusal(send_password(olga, wrong, "a new password")) == "403 bad_password"
+    }
+
+    expect send_password(olga, "olga password", "short").status() == 400
+    expect olga.post("/password", `{"new_password":"a new password"}`).status() == 400
+    expect olga.post("/password", `{"old_password":"olga password"}`).status() == 400
+    expect send_password(anonymous(), "olga password", "a new password").status() == 401
+
+    expect olga.get("/me/owned").int_at("items.size") == 1
+    expect send_login("olga", "olga password").status() == 200
+    expect send_login("olga", "a new password").status() == 401
+  })
+}
+
+test "a new password is refused just when joining would refuse it" {
+  (password, is_allowed) = each(
+    ("", false),
+    ("é7#kq2z", false),
+    ("é7#kq2zw", true),
+    ("password", false),
+    ("12345678", false),
+    ("k2".repeat(2_047) + "zw", true),
+    ("k2".repeat(2_048) + "z", false),
+    ("é2".repeat(2_000), false),
+  )
+
+  with_server(() => {
+    login = json.object().put("name", "olaf").put("password", password).finish()
+    expect anonymous().post("/join", login).status() == if is_allowed { 200 } else { 400 }
+    expect send_password(sign_up("olga"), "olga password", password).status()
+      == if is_allowed { 200 } else { 400 }
+  })
+}
+
+test "a restart with the old MANAGER_PASSWORD doesn't undo the manager's new one" {
+  with_server(() => {
+    (earlier, _) = (scenes.log_in("manager"), sign_up("lou"))
+    expect send_password(earlier, "manager password", "a new password").status() == 200
+    kill()
+    start([])
+
+    expect send_login("manager", "manager password").status() == 401
+    expect earlier.get("/accounts").status() == 401
+    manager = as_user("manager").with_login(send_login("manager", "a new password"))
+    expect manager.put("/locksmiths/lou", "").status() == 204
+  })
+}
+
+test "not even the manager can change another's password" {
+  with_server(() => {
+    (olga, manager) = (sign_up("olga"), scenes.log_in("manager"))
+    for_olga = `{"name":"olga","old_password":"manager password","new_password":"a new password"}`
+    expect manager.post("/password", for_olga).status() == 400
+    expect refusal(send_password(manager, "olga password", "a new password")) == "403 bad_password"
+    expect send_password(manager, "manager password", "a new password").status() == 200
+
+    expect olga.get("/me/owned").status() == 200
+    expect send_login("olga", "a new password").status() == 401
+    expect send_login("olga", "olga password").status() == 200
+  })
+}
+
+test "guesses at the old password are slowed as at login, and after ten to one every 30 s" {
+  with_server(() => {
+    olga = sign_up("olga")
+    at_login = waits_for(guess => {
+      expect refusal(send_login("olga", guess)) == "401 bad_password"
+    })
+
+    wait(24h)
+    at_change = waits_for(guess => {
+      expect refusal(send_password(olga, guess, "a new password")) == "403 bad_password"
+    })
+
+    expect at_change == at_login and at_login == [0, 0, 0, 0, 0, 1, 1, 1, 1, 1]
+    for password in ["another guess", "olga password"] {
+      expect refusal(send_password(olga, password, "a new password")) == "429 too_many"
+    }
+
+    expect send_login("olga", "olga password").status() == 200
+    wait(30s)
+    expect send_password(olga, "olga password", "a new password").status() == 200
+  })
+}
+
+// How many whole seconds each of ten guesses takes.
+fn waits_for(send_guess: fn(Str)) -> List<Int> {
+  List.filled_by(10, at => {
+    began = Clock.monotonic()
+    send_guess("guess {at}")
+    (Clock.monotonic() - began).seconds()
   })
 }

@@ -2,8 +2,8 @@
 // its module.
 import server/access_test { Customer }
 import server/request_search
-import server/scenarios
-import ./scenes { ask, log_in, new_site, send_event, sign_up, with_server }
+import server/scenarios { as_user }
+import ./scenes { ask, log_in, new_site, send_event, send_password, sign_up, with_server }
 
 // A customer is a building's people. The shop serves every customer.
 fn set_up_customer(name: Str) -> Customer {
@@ -16,7 +16,8 @@ fn set_up_customer(name: Str) -> Customer {
     _ = send_event(site.locksmith, "{name}-2", event)
   }
 
-  spare = sign_up("{name}-spare")
+  changed = send_password(sign_up("{name}-spare"), "{name}-spare password", "{name} new password")
+  spare = as_user("{name}-spare").with_login(changed)
   _ = site.appoint(spare.name)
   removal = site.owner.new_request("DELETE", "{site.path()}/signatories/{spare.name}", "")
   Customer {

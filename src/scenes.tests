@@ -17,6 +17,15 @@ pub fn log_in(name: Str) -> TestClient {
     .with_login(anonymous().post("/login", "name={name}&password={name}+password", :form))
 }
 
+pub fn send_login(name: Str, password: Str) -> Reply {
+  anonymous().post("/login", json.object().put("name", name).put("password", password).finish())
+}
+
+pub fn send_password(by: TestClient, old_password: Str, new_password: Str) -> Reply {
+  both = json.object().put("old_password", old_password).put("new_password", new_password)
+  by.post("/password", both.finish())
+}
+
 pub fn new_locksmith(name: Str) -> TestClient {
   locksmith = sign_up(name)
   expect log_in("manager").put("/locksmiths/{name}", "").status() == 204
@@ -48,6 +57,17 @@ pub fn new_site(name: Str) -> Site {
   expect site.appoint(signatory.name).status() == 204
   expect site.add_pattern(site.pattern).status() == 201
   expect put_limit(site.owner, site.pattern, 2).status() == 200
+  site
+}
+
+// Olga owns Mill House, and Sam signs for it. Its pattern is MH-A, with a limit of 3.
+pub fn mill_house() -> Site {
+  (owner, signatory, locksmith) = (sign_up("olga"), sign_up("sam"), new_locksmith("lou"))
+  id = register_building(locksmith, "Mill House", "olga").text_at("id")
+  site = Site { id, pattern: "MH-A", owner, signatory, locksmith }
+  expect site.appoint("sam").status() == 204
+  expect site.add_pattern("MH-A").status() == 201
+  expect put_limit(owner, "MH-A", 3).status() == 200
   site
 }
 
