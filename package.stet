@@ -10,5 +10,7 @@ limits src/main.stet
   nobody may use saved_state.Tx.skip_proof, saved_state.Tx.rollback, saved_state.Tx.dry_run
   // The rules go by who the caller is, so no code may take over an account or act in its name.
   nobody may use members.set_password, saved_state.Tx.act_for
+  // A new password has to end every earlier token, including the one that was sent.
+  nobody may use members.keep_session_after_new_password
   // Rows keep their people's names, and a name that came free could be taken by someone else.
   nobody may use members.set_name, members.change_name, members.remove_account, members.delete_account

@@ -1,4 +1,5 @@
 import json
+import tasks
 import server/scenarios { anonymous, as_user, kill, power_loss, start, wait }
 import ./scenes {
   mill_house, new_site, put_limit, refusal, register_building, send_issue, send_login,
@@ -184,5 +185,100 @@ fn waits_for(send_guess: fn(Str)) -> List<Int> {
     began = Clock.monotonic()
     send_guess("guess {at}")
     (Clock.monotonic() - began).seconds()
+  })
+}
+
+test "of two who change one password at once, one wins and the other is shut out" {
+  with_server(() => {
+    clients = [sign_up("olga"), scenes.log_in("olga")]
+    replies = simulate(only: [], () => {
+      tasks.map_index(2, at => send_password(clients[at], "olga password", "new password {at}"))
+    })
+
+    expect replies.count(reply => reply.status() == 200) == 1
+    for at, reply in replies {
+      has_won = reply.status() == 200
+      expect clients[at].get("/me/owned").status() == 401
+      expect send_login("olga", "new password {at}").status() == if has_won { 200 } else { 401 }
+      if has_won {
+        expect as_user("olga").with_login(reply).get("/me/owned").status() == 200
+      }
+    }
+  })
+}
+
+test "a login with the old password that's under way gets no token that outlasts the change" {
+  delay = each(0ms, 1ms, 2ms, 3ms, 5ms)
+  with_server(() => {
+    olga = sign_up("olga")
+    (changed, login) = simulate(
+      only: [],
+      () => tasks.all(
+        () => send_password(olga, "olga password", "a new password"),
+        () => {
+          wait(delay)
+          send_login("olga", "olga password")
+        },
+      ),
+    )
+
+    expect changed.status() == 200
+    if login.status() == 200 {
+      expect as_user("thief").with_login(login).get("/me/owned").status() == 401
+    } else {
+      expect refusal(login) == "401 bad_password"
+    }
+  })
+}
+
+test "once the owner hears that her password has changed, an earlier token appoints nobody" {
+  with_server(() => {
+    (mill, thief, _) = (mill_house(), scenes.log_in("olga"), sign_up("eve"))
+    signatories = "{mill.path()}/signatories"
+    (listed_at_change, _) = simulate(
+      only: [],
+      () => tasks.all(
+        () => {
+          expect send_password(mill.owner, "olga password", "a new password").status() == 200
+          mill.locksmith.get(signatories).body
+        },
+        // It's signed in before the change, and its body arrives afterward.
+        () => thief.with_slow_body(each(0s, 5s)).put("{signatories}/eve", "\{}"),
+      ),
+    )
+
+    expect mill.locksmith.get(signatories).body == listed_at_change
+  })
+}
+
+test "whatever fails, the password and the tokens change together, and for good once it's answered" {
+  with_server(() => {
+    olga = sign_up("olga")
+    reply = simulate(() => send_password(olga, "olga password", "a new password"))
+    if reply.end is :status(200) {
+      power_loss()
+      start([])
+    }
+
+    statuses = [
+      olga.get("/me/owned").status(),
+      send_login("olga", "olga password").status(),
+      send_login("olga", "a new password").status(),
+    ]
+
+    has_changed = reply.end is :status(200) or statuses[2] == 200
+    expect statuses == if has_changed { [401, 401, 200] } else { [200, 200, 401] }
+  })
+}
+
+test "an Idempotency-Key neither gets the new token again nor skips a later change" {
+  with_server(() => {
+    olga = sign_up("olga").with_header("idempotency-key", "once")
+    changed = send_password(olga, "olga password", "a new password")
+    expect send_password(olga, "olga password", "a new password").status() == 401
+
+    later = as_user("olga").with_login(changed).with_header("idempotency-key", "once")
+    expect send_password(later, "a new password", "a third password").status() == 200
+    expect send_login("olga", "a new password").status() == 401
   })
 }

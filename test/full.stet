@@ -57,5 +57,9 @@ fn main() {
   dismissed = status_of(shop, "DELETE", "/locksmiths/lou", idempotency_key: "dismiss")
   ensure(dismissed == 204, "a full store stopped a dismissal")
   ensure(status_of(locksmith, "GET", "/buildings/{mill}") == 404, "the locksmith is still there")
+
+  passwords = `{"old_password":"a long password","new_password":"a new password"}`
+  ensure(status_of(owner, "POST", "/password", passwords) == 200, "a full store kept a password")
+  ensure(status_of(owner, "GET", "/buildings/{mill}") == 401, "the earlier token still works")
   ensure(exec.stop(server, :term, 10s) is :exited(0), "the server didn't stop cleanly")
 }
