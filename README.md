@@ -51,6 +51,7 @@ Bodies are JSON. Send the token from `/join` or `/login` as `Authorization: Bear
 | `PUT`, `DELETE /buildings/:id/signatories/:name` | owner | Appoints or removes a signatory |
 | `GET /buildings/:id/signatories` | its people | Lists them |
 | `POST /buildings/:id/patterns` `{code}` | locksmith | Registers a pattern, with a limit of 0 |
+| `DELETE /patterns/:code` | locksmith | Removes it and frees its code. Gets 409 `pattern_in_use` if it has a request, or ever had a key |
 | `PUT /patterns/:code/limit` `{limit}` | owner | Sets its copy limit |
 | `GET /buildings/:id/patterns` | its people | Lists each `limit`, and how many keys are `unreturned` |
 | `POST /requests` `{pattern, holder}` | its people | Asks for one copy |

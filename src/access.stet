@@ -11,6 +11,7 @@ pub type Action =
   | see
   | appoint
   | add_pattern
+  | unregister
   | set_limit
   | ask
   | approve
@@ -23,7 +24,7 @@ table may(part: Part, action: Action) -> Bool {
   _          | :see or :ask or :withdraw or :report_loss => true
   :owner     | :appoint or :set_limit                    => true
   :signatory | :approve                                  => true
-  :locksmith | :add_pattern or :issue or :take_back      => true
+  :locksmith | :add_pattern or :unregister or :issue or :take_back => true
   _          | _                                         => false
 }
 

@@ -53,7 +53,7 @@ pub fn issue(edit state: State, tx: Tx, request_id: Str, serial: Marking, holder
     fail error.conflict("That serial number belongs to another key.", code: "serial_taken")
   }
 
-  pattern = state.patterns.get(asked.pattern) else panic("a pattern is never removed")
+  pattern = state.patterns.get(asked.pattern) else panic("a request keeps its pattern")
   if state.unreturned_count(asked.pattern) >= pattern.limit {
     fail error.conflict("This pattern has reached its copy limit.", code: "limit_reached")
   }

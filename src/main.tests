@@ -16,6 +16,7 @@ fn set_up_customer(name: Str) -> Customer {
     _ = send_event(site.locksmith, "{name}-2", event)
   }
 
+  _ = (site.add_pattern("{name}-SLIP"), site.locksmith.delete("/patterns/{name}-SLIP"))
   changed = send_password(sign_up("{name}-spare"), "{name}-spare password", "{name} new password")
   spare = as_user("{name}-spare").with_login(changed)
   _ = site.appoint(spare.name)
@@ -28,6 +29,7 @@ fn set_up_customer(name: Str) -> Customer {
       "/locksmiths/*",
       "/buildings",
       "POST /buildings/:id/patterns",
+      "DELETE /patterns/:code",
       "/requests/:id/issue",
       "/keys/:serial/returned",
       "/keys/:serial/destroyed",

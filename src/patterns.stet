@@ -14,6 +14,7 @@ pub fn add_routes(edit router: http.Router<Text>) {
   router.write("POST /buildings/:id/patterns", register)
   router.read("GET /buildings/:id/patterns", list)
   router.write("PUT /patterns/:code/limit", set_limit)
+  router.write("DELETE /patterns/:code", unregister)
 }
 
 pub data PatternResponse is Json { code: Text, building: Text, limit: Int, unreturned: Int }
@@ -103,4 +104,25 @@ pub fn change_limit(edit state: State, edit tx: Tx, code: Marking, limit: CopyLi
   state.patterns.put(code, pattern)
   tx.allow_when_full()
   pattern
+}
+
+// The check and the removal are in one change, so no request can come in between.
+fn unregister(caller: SignedIn<Text>, request: Request, code: Str) -> Response {
+  marked = marking.in_path(code)
+  database.write(request, caller, (state, tx) => {
+    remove_pattern(edit state, tx, marked)
+    http.empty(204)
+  })
+}
+
+// Takes back a mistaken registration, which frees the code for any building.
+pub fn remove_pattern(edit state: State, tx: Tx, code: Marking) {
+  pattern = error.found(state.patterns.get(code))
+  access.permit_change(state, tx, pattern.building, :unregister)
+  if state.requests.count_by(it => it.pattern, code) > 0
+      or state.keys.count_by(it => it.pattern, code) > 0 {
+    fail error.conflict("This pattern has a request, or has had a key.", code: "pattern_in_use")
+  }
+
+  state.patterns.remove(code)
 }

@@ -31,6 +31,7 @@ pub type Change =
   | appoint(building: Text, name: Text)
   | remove(building: Text, name: Text)
   | add_pattern(building: Text, code: Marking)
+  | remove_pattern(Marking)
   | set_limit(Marking, CopyLimit)
   | ask(Marking, Name)
   | approve(Text)
@@ -102,6 +103,7 @@ fn send_change(edit state: State, edit tx: Tx, change: Change) {
     :appoint(id, name) => signatories.begin_appointment(edit state, edit tx, id, name)
     :remove(id, name) => _ = signatories.end_appointment(edit state, edit tx, id, name)
     :add_pattern(id, code) => _ = patterns.add_pattern(edit state, tx, id, code)
+    :remove_pattern(code) => patterns.remove_pattern(edit state, tx, code)
     :set_limit(code, limit) => _ = patterns.change_limit(edit state, edit tx, code, limit)
     :ask(code, holder) => _ = requests.add_request(edit state, edit tx, code, holder)
     :approve(id) => _ = requests.add_approval(edit state, tx, id)
@@ -114,7 +116,8 @@ fn send_change(edit state: State, edit tx: Tx, change: Change) {
 spec fn building_changed(state: State, change: Change) -> Text? {
   match change {
     :appoint(id, _) | :remove(id, _) | :add_pattern(id, _) => id
-    :set_limit(code, _) | :ask(code, _) => state.patterns.row(code)?.building
+    :remove_pattern(code) | :set_limit(code, _) | :ask(code, _) =>
+      state.patterns.row(code)?.building
     :approve(id) | :withdraw(id) | :issue(id, _, _) => state.requests.row(id)?.building
     :record(serial, _) => state.keys.row(serial)?.building
   }

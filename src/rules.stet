@@ -26,6 +26,12 @@ pub State is saved_state.Stored {
     )
     proved require kept_patterns
 
+    kept_used_patterns = tx.keeps_rule(
+      "a locksmith removes a pattern, and only one that has no request and no key",
+      used_patterns_stay(before, after, tx),
+    )
+    proved require kept_used_patterns
+
     kept_requests = tx.keeps_rule(
       "a request is for its building's pattern, and isn't altered",
       requests_stay(before, after),
@@ -105,11 +111,20 @@ fn owner_appoints(before: State, after: State, tx: Tx) -> Bool {
 
 fn owner_sets_limits(before: State, after: State, tx: Tx) -> Bool {
   after.patterns.all_changes(before.patterns, (_, was, now) => match (was, now) {
-    (_, none) => false
+    (_, none) => true  // `used_patterns_stay` judges a removal.
     (none, some(added)) =>
       is_locksmith(tx) and added.limit == 0 and after.buildings.has(added.building)
     (some(earlier), some(later)) =>
       later.building == earlier.building and before.is_owner(earlier.building, tx.user_id)
+  })
+}
+
+fn used_patterns_stay(before: State, after: State, tx: Tx) -> Bool {
+  after.patterns.all_changes(before.patterns, (code, _, now) => {
+    now is not none
+      or (is_locksmith(tx)
+        and after.requests.count_by(it => it.pattern, code) == 0
+        and after.keys.count_by(it => it.pattern, code) == 0)
   })
 }
 

@@ -83,6 +83,7 @@ pub data KeyRequest {
 pub data RequestIndexes {
   open: store.Index<Text>,      // by building
   approved: store.Index<Text>,  // by the approver's appointment
+  pattern: store.Index<Text>,
 }
 
 pub RequestIndexes is store.Indexes<Text, KeyRequest> {
@@ -94,6 +95,7 @@ pub RequestIndexes is store.Indexes<Text, KeyRequest> {
           or (building == request.building and request.stage is :pending | :approved(_)))
     }
 
+    @pattern.add(request.pattern)
     if request.stage is not :issued(_) { @open.add(request.building) }
     if request.stage is :approved(approval) { @approved.add(approval.appointment) }
   }
@@ -137,6 +139,7 @@ pub fn holder_key(holder: Str) -> Text {
 
 pub data KeyIndexes {
   building: store.Index<Text>,
+  pattern: store.Index<Text>,
   unreturned: store.Index<Text>,        // by pattern
   holdings: store.Index<(Text, Text)>,  // the same keys, by building and holder
 }
@@ -160,6 +163,7 @@ pub KeyIndexes is store.Indexes<Marking, Key> {
     }
 
     @building.add(key.building)
+    @pattern.add(key.pattern)
     if key.status().is_out {
       @unreturned.add(key.pattern)
       @holdings.add((key.building, holder_key(key.holder)))

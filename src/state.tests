@@ -23,7 +23,8 @@ fn request_at(stage: Stage) -> KeyRequest {
 }
 
 // Olga owns the mill, and Sam signs for it. Its pattern A has a limit of 2, and one key, which is
-// lost. Its pattern C has a key that's held. Bea owns the shed, and signs for it.
+// lost. Its pattern C has a key that's held, D is unused, and E has only a request. Bea owns the
+// shed, and signs for it.
 fn sample() -> State {
   var state = State {}
   state.buildings.put("mill", Building { name: "Mill", owner: person("olga") })
@@ -39,6 +40,9 @@ fn sample() -> State {
   state.keys.put("S-1", lost_key())
   state.patterns.put("C", Pattern { building: "mill", limit: 1 })
   state.keys.put("S-0", held_key())
+  state.patterns.put("D", Pattern { building: "mill", limit: 9 })
+  state.patterns.put("E", Pattern { building: "mill", limit: 0 })
+  state.requests.put("for E", KeyRequest { ..request_at(:pending), pattern: "E" })
   state
 }
 
@@ -84,6 +88,20 @@ test "a pattern stays with its building, whose owner sets its limit" {
   }
 
   expect not is_allowed(user, state => state.patterns.remove("A"))
+}
+
+test "a locksmith removes a pattern, and only one that has no request and no key" {
+  (user, code) = (each("olga", "sam", "lou", "eve"), each("A", "C", "D", "E"))
+  expect is_allowed(user, state => state.patterns.remove(code)) == (user == "lou" and code == "D")
+}
+
+test "a pattern isn't removed by the change that gives it a request" {
+  request = KeyRequest { ..request_at(:pending), pattern: "D", requested: stamp("lou") }
+  expect is_allowed("lou", state => state.requests.put("new", request))
+  expect not is_allowed("lou", state => {
+    state.requests.put("new", request)
+    state.patterns.remove("D")
+  })
 }
 
 test "a request is for its building's pattern, and isn't altered" {
