@@ -48,6 +48,7 @@ Bodies are JSON. Send the token from `/join` or `/login` as `Authorization: Bear
 | `GET /buildings` | locksmith | Lists every building |
 | `GET /me/owned`, `GET /me/signed-for` | signed in | Lists your own buildings |
 | `GET /buildings/:id` | its people | Shows a building |
+| `DELETE /buildings/:id` | locksmith | Removes it. Gets 409 `building_in_use` if it has a pattern or a signatory |
 | `PUT`, `DELETE /buildings/:id/signatories/:name` | owner | Appoints or removes a signatory |
 | `GET /buildings/:id/signatories` | its people | Lists them |
 | `POST /buildings/:id/patterns` `{code}` | locksmith | Registers a pattern, with a limit of 0 |

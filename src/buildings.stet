@@ -2,6 +2,7 @@
 import error
 import json { Json }
 import server/http { Created, Reply, Request, Response, SignedIn, Staff }
+import server/saved_state { Tx }
 import server/verbs { Verbs }
 import ./access
 import ./accounts
@@ -12,6 +13,7 @@ pub fn add_routes(edit router: http.Router<Text>) {
   router.write("POST /buildings", register)
   router.read("GET /buildings", list_all)
   router.read("GET /buildings/:id", show)
+  router.write("DELETE /buildings/:id", unregister)
   router.read("GET /me/owned", list_owned)
   router.read("GET /me/signed-for", list_signed_for)
 }
@@ -32,6 +34,26 @@ fn register(caller: Staff<Text>, request: Request, new: NewBuilding) -> Response
     state.buildings.insert(id, building)
     Created(response_for(id, building)).respond()
   })
+}
+
+// This doesn't ask for `Staff`, or an outsider would get 403 in place of 404.
+fn unregister(caller: SignedIn<Text>, request: Request, id: Str) -> Response {
+  database.write(request, caller, (state, tx) => {
+    remove_building(edit state, edit tx, id)
+    http.empty(204)
+  })
+}
+
+// Takes back a mistaken registration. Without a pattern, it has no request or key either.
+pub fn remove_building(edit state: State, edit tx: Tx, id: Str) {
+  owner = error.found(state.buildings.get(id)).owner
+  access.permit_change(state, tx, id, :unregister)
+  if state.patterns.count_by(it => it.building, id) > 0 or state.signatories.count_under(id) > 0 {
+    fail error.conflict("This building has a pattern or a signatory.", code: "building_in_use")
+  }
+
+  state.buildings.remove(id)
+  tx.withhold_stored_responses(owner.id)
 }
 
 fn show(caller: SignedIn<Text>, request: Request, id: Str) -> BuildingResponse {
@@ -69,7 +91,7 @@ fn list_signed_for(
   database.read(request, state => {
     rows = state.signatories.all_with_key(it => it.person, caller.id)
     paging.of(rows.page(wanted.from, wanted.limit, ((id, _), _) => {
-      building = state.buildings.get(id) else panic("a building is never removed")
+      building = state.buildings.get(id) else panic("a building that has a signatory stays")
       response_for(id, building)
     }))
   })

@@ -3,7 +3,9 @@
 import server/access_test { Customer }
 import server/request_search
 import server/scenarios { as_user }
-import ./scenes { ask, log_in, new_site, send_event, send_password, sign_up, with_server }
+import ./scenes {
+  ask, log_in, new_site, register_building, send_event, send_password, sign_up, with_server,
+}
 
 // A customer is a building's people. The shop serves every customer.
 fn set_up_customer(name: Str) -> Customer {
@@ -17,6 +19,8 @@ fn set_up_customer(name: Str) -> Customer {
   }
 
   _ = (site.add_pattern("{name}-SLIP"), site.locksmith.delete("/patterns/{name}-SLIP"))
+  slip = register_building(site.locksmith, "{name} Slip", site.owner.name).text_at("id")
+  _ = site.locksmith.delete("/buildings/{slip}")
   changed = send_password(sign_up("{name}-spare"), "{name}-spare password", "{name} new password")
   spare = as_user("{name}-spare").with_login(changed)
   _ = site.appoint(spare.name)
@@ -28,6 +32,7 @@ fn set_up_customer(name: Str) -> Customer {
       "/accounts",
       "/locksmiths/*",
       "/buildings",
+      "DELETE /buildings/:id",
       "POST /buildings/:id/patterns",
       "DELETE /patterns/:code",
       "/requests/:id/issue",

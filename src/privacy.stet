@@ -28,6 +28,7 @@ pub type Read =
   | key(Marking)
 
 pub type Change =
+  | remove_building(Text)
   | appoint(building: Text, name: Text)
   | remove(building: Text, name: Text)
   | add_pattern(building: Text, code: Marking)
@@ -100,6 +101,7 @@ spec fn building_read(state: State, wanted: Read) -> Text? {
 
 fn send_change(edit state: State, edit tx: Tx, change: Change) {
   match change {
+    :remove_building(id) => buildings.remove_building(edit state, edit tx, id)
     :appoint(id, name) => signatories.begin_appointment(edit state, edit tx, id, name)
     :remove(id, name) => _ = signatories.end_appointment(edit state, edit tx, id, name)
     :add_pattern(id, code) => _ = patterns.add_pattern(edit state, tx, id, code)
@@ -115,7 +117,7 @@ fn send_change(edit state: State, edit tx: Tx, change: Change) {
 
 spec fn building_changed(state: State, change: Change) -> Text? {
   match change {
-    :appoint(id, _) | :remove(id, _) | :add_pattern(id, _) => id
+    :remove_building(id) | :appoint(id, _) | :remove(id, _) | :add_pattern(id, _) => id
     :remove_pattern(code) | :set_limit(code, _) | :ask(code, _) =>
       state.patterns.row(code)?.building
     :approve(id) | :withdraw(id) | :issue(id, _, _) => state.requests.row(id)?.building

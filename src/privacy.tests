@@ -101,6 +101,17 @@ test "someone who has lost their part can't have an old reply sent again" {
   })
 }
 
+test "the owner of a building that was removed can't have an old reply sent again" {
+  with_server(() => {
+    mill = new_site("mill")
+    owner = mill.owner.with_header("idempotency-key", "once")
+    expect put_limit(owner, mill.pattern, 9).contains(mill.id)
+    _ = (mill.locksmith.delete("/patterns/{mill.pattern}"), mill.remove(mill.signatory.name))
+    expect mill.locksmith.delete(mill.path()).status() == 204
+    expect refusal(put_limit(owner, mill.pattern, 9)) == "409 already_done"
+  })
+}
+
 // One building's cursor sorts before all of the other's rows, so this tries it both ways.
 test "one building's cursor doesn't lead another's list to its rows" {
   with_server(() => {

@@ -16,6 +16,12 @@ pub State is saved_state.Stored {
     )
     proved require kept_buildings
 
+    kept_used_buildings = tx.keeps_rule(
+      "a locksmith removes a building, and only one that has no pattern and no signatory",
+      used_buildings_stay(before, after, tx),
+    )
+    proved require kept_used_buildings
+
     kept_signatories =
       tx.keeps_rule("only the owner appoints and removes", owner_appoints(before, after, tx))
     proved require kept_signatories
@@ -100,7 +106,19 @@ pub State is saved_state.Stored {
 // ## Buildings and patterns
 
 fn buildings_stay(before: State, after: State, tx: Tx) -> Bool {
-  after.buildings.all_changes(before.buildings, (_, was, _) => was is none and is_locksmith(tx))
+  after.buildings.all_changes(before.buildings, (_, was, now) => {
+    if now is none { return true }  // `used_buildings_stay` judges a removal.
+    was is none and is_locksmith(tx)
+  })
+}
+
+fn used_buildings_stay(before: State, after: State, tx: Tx) -> Bool {
+  after.buildings.all_changes(before.buildings, (id, _, now) => {
+    now is not none
+      or (is_locksmith(tx)
+        and after.patterns.count_by(it => it.building, id) == 0
+        and after.signatories.count_under(id) == 0)
+  })
 }
 
 fn owner_appoints(before: State, after: State, tx: Tx) -> Bool {

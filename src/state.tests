@@ -24,13 +24,16 @@ fn request_at(stage: Stage) -> KeyRequest {
 
 // Olga owns the mill, and Sam signs for it. Its pattern A has a limit of 2, and one key, which is
 // lost. Its pattern C has a key that's held, D is unused, and E has only a request. Bea owns the
-// shed, and signs for it.
+// shed, and signs for it. She also owns the hut, which has only a pattern, and the empty yard.
 fn sample() -> State {
   var state = State {}
   state.buildings.put("mill", Building { name: "Mill", owner: person("olga") })
   state.signatories.put(("mill", "sam"), appointment("first"))
   state.buildings.put("shed", Building { name: "Shed", owner: person("bea") })
   state.signatories.put(("shed", "bea"), appointment("shed's"))
+  state.buildings.put("hut", Building { name: "Hut", owner: person("bea") })
+  state.patterns.put("H", Pattern { building: "hut", limit: 0 })
+  state.buildings.put("yard", Building { name: "Yard", owner: person("bea") })
   state.patterns.put("A", Pattern { building: "mill", limit: 2 })
   state.requests.put("pending", request_at(:pending))
   state.requests.put("approved", request_at(approved_by("sam", "first")))
@@ -64,6 +67,11 @@ test "a locksmith registers a building, and it keeps its owner" {
   expect not is_allowed("eve", state => state.buildings.put("barn", building))
   expect not is_allowed("lou", state => state.buildings.put("mill", building))
   expect not is_allowed("lou", state => state.buildings.remove("mill"))
+}
+
+test "a locksmith removes a building, and only one that has no pattern and no signatory" {
+  (user, id) = (each("bea", "lou", "eve"), each("mill", "shed", "hut", "yard"))
+  expect is_allowed(user, state => state.buildings.remove(id)) == (user == "lou" and id == "yard")
 }
 
 test "only the owner appoints and removes" {
