@@ -69,6 +69,8 @@ Bodies are JSON. Send the token from `/join` or `/login` as `Authorization: Bear
 
 A list is `{"items": […], "next": …}`. Pass `next` as `?from=` for the following page, and `?limit=` for up to 200 items in place of 50.
 
+A search by `?holder=` ignores case, spacing and invisible characters, and takes ’, ‘ and ʼ for the plain apostrophe. Accents and other punctuation still count, so "Jose" doesn't find "José", nor "ONeil" "O'Neil". Before someone leaves, also read the unfiltered list, `GET /buildings/:id/holdings`, which has every key that's out.
+
 A refusal is `{"error": CODE, "message": …}`. An issue is refused with 409 and `already_issued`, `not_approved`, `approval_lapsed`, `wrong_holder`, `serial_taken` or `limit_reached`, checked in that order. To retry a change to the register safely, send it with the same `Idempotency-Key` header.
 
 ## What's proved, and what's tested

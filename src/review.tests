@@ -138,3 +138,38 @@ test "holders whose names differ by an accent are kept apart" {
   names = ["Zita", "Żita", "Zíta", "Zïta", "Zitȧ"]
   expect Set.of(names.map(name => holder_key(name))).size == names.size
 }
+
+test "a search finds O'Neil by any apostrophe, but an issue needs the exact name" {
+  with_server(() => {
+    mill = scenes.mill_house()
+    for at, holder in ["Pat O'Neil", "Pat O’Neil", "Pat ONeil"] {
+      expect mill.issue("S-{at}", holder).status() == 201
+    }
+
+    search = "{mill.path()}/holdings?holder="
+    for typed in ["pat o'neil", "PAT O’NEIL", "Pat OʼNeil", "Pat O‘Neil"] {
+      found = mill.owner.get("{search}{typed.percent_encode()}")
+      expect found.int_at("items.size") == 2
+      expect found.text_at("items.0.holder") == "Pat O'Neil"
+      expect found.text_at("items.1.holder") == "Pat O’Neil"
+    }
+
+    expect listed(mill.owner, "{search}Pat+ONeil&") == "S-2 held"
+
+    _ = put_limit(mill.owner, "MH-A", 4)
+    issued =
+      scenes.send_issue(mill.locksmith, mill.approved_request("Pat O'Neil"), "S-3", "Pat O’Neil")
+    expect scenes.refusal(issued) == "409 wrong_holder"
+  })
+}
+
+test "just three other characters are taken for an apostrophe, wherever they are in a name" {
+  plain = holder_key("'D'Arcy O'Neil'")
+  var alike = List<Int>()
+  for code in 0..=0xffff {
+    char = Char.of(u32(code)) else continue
+    if holder_key("{char}D{char}Arcy O{char}Neil{char}") == plain { alike.push(code) }
+  }
+
+  expect alike == [0x27, 0x2bc, 0x2018, 0x2019]
+}

@@ -128,10 +128,15 @@ pub fn Key.status(self) -> KeyStatus {
 }
 
 const dot_above = '\u{307}'
+const curly_apostrophes: List<Text> = ["\u{2019}", "\u{2018}", "\u{2bc}"]
 
-// Holders are free text, so a review ignores their case, their spacing and what doesn't show.
+// Holders are free text, so a review ignores their case, their spacing, what doesn't show and the
+// shape of an apostrophe.
 pub fn holder_key(holder: Str) -> Text {
-  folded = unicode.nfd(unicode.name_key(visible_words(holder)))
+  var folded = unicode.nfd(unicode.name_key(visible_words(holder)))
+
+  // This comes after the case is folded, since that turns ŉ into ʼn.
+  for curly in curly_apostrophes { folded = folded.replace(curly, "'") }
 
   // Turkish pairs I with ı, and İ with i, so all four have to be one letter.
   unicode.nfc(folded.replace("ı", "i").replace("i{dot_above}", "i"))
