@@ -12,15 +12,18 @@ type Serial = Int where 0 <= it <= 3
 type Limit = Int where 0 <= it <= 2
 
 // `order` makes a request, and tries to approve and issue it. `approve` and `issue` try again with
-// the oldest request that has no key.
+// the oldest request that has no key, and `withdraw` gives that up.
 type Step =
   | order(Code, Signer, Serial)
   | approve(Signer)
   | issue(Serial)
+  | withdraw
   | record(Serial, Event)
   | appoint(Signer)
   | remove(Signer)
   | set_limit(Code, Limit)
+  | add_pattern(Code)
+  | remove_pattern(Code)
   | crash
 
 type Steps = List<Step> where it.size <= 60
@@ -30,6 +33,7 @@ data Issued { code: Code, status: Text = "held" }
 
 data Model {
   signers: List<Signer> = [:sue, :tom],
+  // It has just the patterns that are registered.
   limits: Map<Code, Int> = Map.of_pairs([(Code.front, 1), (Code.back, 2)]),
   waiting: List<Waiting> = [],
   keys: Map<Int, Issued> = Map(),
@@ -82,6 +86,22 @@ fn Model.remove(edit self, signer: Signer) -> Text {
   "ok"
 }
 
+fn Model.add_pattern(edit self, code: Code) -> Text {
+  if @limits.has(code) { return "409 pattern_taken" }
+  @limits[code] = 0
+  "ok"
+}
+
+fn Model.remove_pattern(edit self, code: Code) -> Text {
+  if not @limits.has(code) { return "404 not_found" }
+  if @waiting.any(request => request.code == code) or @keys.any((_, key) => key.code == code) {
+    return "409 pattern_in_use"
+  }
+
+  _ = @limits.swap_remove(code)
+  "ok"
+}
+
 fn outcome(reply: scenarios.Reply) -> Text {
   if reply.status() < 300 { "ok" } else { refusal(reply) }
 }
@@ -97,6 +117,9 @@ fn compare(steps: [Step]) {
 
   for step in steps {
     match step {
+      :order(code, _, _) if not model.limits.has(code) => {
+        expect outcome(ask(mill.owner, code.name, "Hana")) == "404 not_found"
+      }
       :order(code, signer, serial) => {
         (id, at) = (ask(mill.owner, code.name, "Hana").text_at("id"), model.waiting.size)
         model.waiting.push(Waiting { id, code })
@@ -110,6 +133,9 @@ fn compare(steps: [Step]) {
       :issue(serial) => if model.waiting.first()?.id is some(id) {
         expect outcome(send_issue(mill.locksmith, id, "{serial}", "Hana")) == model.issue(0, serial)
       }
+      :withdraw => if not model.waiting.is_empty() {
+        expect mill.owner.delete("/requests/{model.waiting.remove(0).id}").status() == 204
+      }
       :record(serial, event) => {
         expect outcome(send_event(mill.locksmith, "{serial}", event.name))
           == model.record(serial, event)
@@ -121,9 +147,18 @@ fn compare(steps: [Step]) {
       :remove(signer) => {
         expect outcome(mill.remove(signer.name)) == model.remove(signer)
       }
+      :set_limit(code, limit) if not model.limits.has(code) => {
+        expect outcome(put_limit(mill.owner, code.name, limit)) == "404 not_found"
+      }
       :set_limit(code, limit) => {
         expect put_limit(mill.owner, code.name, limit).int_at("unreturned") == model.out(code)
         model.limits[code] = limit
+      }
+      :add_pattern(code) => {
+        expect outcome(mill.add_pattern(code.name)) == model.add_pattern(code)
+      }
+      :remove_pattern(code) => {
+        expect outcome(mill.locksmith.delete("/patterns/{code.name}")) == model.remove_pattern(code)
       }
       :crash => {
         kill()
@@ -168,5 +203,27 @@ test "the server agrees after any two steps on a pattern that's full" with scena
     :issue(1),
     :approve(:sue),
     :issue(2),
+  ]))
+}
+
+test "the server agrees after any two steps before a pattern is removed and registered again"
+    with scenarios {
+  set_time_limit(120s)
+  choices: List<Step> = [
+    :order(:front, :sue, 0),
+    :record(0, :destroyed),
+    :withdraw,
+    :set_limit(:front, 0),
+    :remove_pattern(:front),
+    :crash,
+  ]
+
+  (first, second) = (each(choices), each(choices))
+  with_server(() => compare([
+    first,
+    second,
+    :remove_pattern(:front),
+    :add_pattern(:front),
+    :order(:front, :tom, 1),
   ]))
 }

@@ -56,6 +56,8 @@ fn main() {
   _ = exec.stop(server, :kill, 0s)
   server = start()
   ensure(count_holdings(owner, building) == copy_limit, "a kill lost keys")
+  ensure(status_of(shop, "DELETE", "/patterns/{pattern}") == 409, "a used pattern was removed")
+  ensure(status_of(shop, "DELETE", "/buildings/{building}") == 409, "a used building was removed")
   ensure(
     status_of(owner, "POST", "/requests", new_request) == 201,
     "issued requests fill the quota",
