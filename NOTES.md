@@ -44,4 +44,4 @@
 - A building has at most 1,000 signatories, and 10,000 requests that have no key yet.
 - A building has no daily allowance of changes, since that would refuse a large building's busiest day. The reply to each change with an `Idempotency-Key` is kept in memory for a day, at up to 2 KB, and for up to 100,000 changes an account. So a building's people can fill the store, and then no customer can ask for a key for up to a day. With 128M of memory one account can do that alone, so allow at least 512M, where it takes several.
 - When the store's memory is full, a change that adds data gets 507, as a report of a loss may. An owner can still log in, change their password, remove a signatory or lower a limit, and the manager can dismiss a locksmith.
-- The shop's own changes go on a little longer, and can use up the reserve for those. Then a removal, a limit or a dismissal has to be sent without an `Idempotency-Key`, and a customer's login gets 507, until `STET_MEMORY` is raised.
+- The shop's own changes go on a little longer, and can use up the reserve for those. Then a signatory's removal, a limit or a dismissal has to be sent without an `Idempotency-Key`, and a customer's login gets 507, until `STET_MEMORY` is raised.

@@ -81,16 +81,19 @@ These are proved of every change that any route makes, and checked again as each
 - One approval gets one key, of the pattern and for the holder that were approved.
 - No key is issued over its pattern's limit. Every key that's neither returned nor destroyed counts, and only its return frees a lost key's place.
 - A serial number's record is never removed or given to another key. It can only gain a loss, a return and a destruction.
-- Only the owner changes a building's signatories and limits. Only a signatory approves, and in their own name. Only a locksmith registers a building or a pattern, or records an issue, a return or a destruction.
+- Only the owner changes a building's signatories and limits. Only a signatory approves, and in their own name. Only a locksmith registers or removes a building or a pattern, or records an issue, a return or a destruction.
+- No pattern is removed while it has a request, or once it has had a key. No building is removed while it has a pattern or a signatory. A pattern that's registered starts with a limit of 0, even if its code was used before.
 - Only a building's people ask for a key, withdraw a request, undo an approval or report a loss.
 - A request, an approval, an issue, a loss, a return and a destruction are each stamped with the caller's name and the time of that change.
 
-It's also proved that no route changes an existing account's role unless it has checked that the caller is the manager, and that none changes it to manager. package.stet forbids the library's calls that rename or remove an account, or set another's password.
+It's also proved that every key and every request keeps its pattern and its building: a new register has none without them, and no change takes them away.
+
+It's proved too that no route changes an existing account's role unless it has checked that the caller is the manager, and that none changes it to manager. package.stet forbids the library's calls that rename or remove an account, set another's password, or keep a token after a change of password.
 
 These are proved of the function that does each route's work. That the route calls it with what was sent, and sends back its answer, is only tested.
 
-- **What's due is done.** An appointment, a removal, a new limit, a request, an approval, a withdrawal, an issue, a loss, a return or a destruction that meets its conditions isn't refused, and is then in the register. So a removal that answers 204 has ended that appointment, and no other. An issued key is for the request, the serial number and the holder that the locksmith gave, and a new signatory is listed under their account's name. A repeat under the same `Idempotency-Key` only gets the first answer, and does nothing.
-- **A removal and a new limit ask the store to save them even if it's full.** That it then does is only tested, by filling the built server's memory (test/full.stet). A disk that refuses every write refuses these too.
+- **What's due is done.** An appointment, a removal, a new limit, a request, an approval, a withdrawal, an issue, a loss, a return or a destruction that meets its conditions isn't refused, and is then in the register. So a signatory's removal that answers 204 has ended that appointment, and no other. A locksmith's removal of an unused pattern or building isn't refused either, and removes that one and no other. An issued key is for the request, the serial number and the holder that the locksmith gave, and a new signatory is listed under their account's name. A repeat under the same `Idempotency-Key` only gets the first answer, and does nothing.
+- **A signatory's removal and a new limit ask the store to save them even if it's full.** That it then does is only tested, by filling the built server's memory (test/full.stet). A disk that refuses every write refuses these too.
 - **Outsiders get nothing** (src/privacy.stet). Someone who has no part in a building gets the same 404 from each route that names it, or one of its patterns, requests or keys, as if that didn't exist. This covers the routes that are listed in that file, and says nothing of timing.
 - **A building's lists** of signatories, patterns, requests and issued keys have no other building's rows.
 - **The index behind the holdings** has every key that's neither returned nor destroyed, and no other. Reading a list out of it is only tested.
@@ -102,10 +105,11 @@ Two rules are proved only because the code checks for them on every call, and wo
 
 The proofs trust the server library for sign-in, for its tables and their saving, and for running changes one at a time. They don't cover a call that panics. These are only tested:
 
-- Locksmiths who work at once; a removal, a dismissal or a lowered limit during an issue; and crashes, power cuts and a full disk.
+- Locksmiths who work at once; a removal, a dismissal or a lowered limit during an issue; the removal of a pattern or a building as something is added to it; and crashes, power cuts and a full disk.
 - That the replies about someone's own building don't depend on another's keys, as through a count or an order. The tests compare what's sent, with and without a secret, to another building's people, a removed signatory, a dismissed locksmith and a caller who isn't signed in.
 - That someone who has lost their part can't have an old reply sent again.
 - Signing in, that logging out ends a token, and that whoever can join can be given each part.
+- Changing a password, which the library does: that it takes the old one, slows guesses, and shuts out the old password and every earlier token, even with a login or another change under way, after a crash, or with the store full.
 - That hiring, dismissing, and registering a building or a pattern work when they should.
-- That "ab-1" and "AB-1" are one serial number, that a review finds a holder whatever the case, spacing or invisible characters, and that a name that looks blank is refused.
-- The rest of what replies and lists contain, including that a list leaves nothing out, and the quota of signatories. test/run.stet has the built server issue 9,000 keys from 10,000 requests, 64 at a time, and then kills it.
+- That "ab-1" and "AB-1" are one serial number, that a review finds a holder whatever the case, spacing, invisible characters or shape of apostrophe, and that a name that looks blank is refused.
+- The rest of what replies and lists contain, including that a list leaves nothing out and has nothing that was removed, and the quota of signatories. test/run.stet has the built server issue 9,000 keys from 10,000 requests, 64 at a time, and then kills it.

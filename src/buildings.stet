@@ -7,7 +7,8 @@ import server/verbs { Verbs }
 import ./access
 import ./accounts
 import ./paging { Page }
-import ./state { Building, database, Person, State, VisibleName }
+import ./state { Building, database, locksmith_role, Person, State, VisibleName }
+import ./marking { Marking }
 
 pub fn add_routes(edit router: http.Router<Text>) {
   router.write("POST /buildings", register)
@@ -46,6 +47,14 @@ fn unregister(caller: SignedIn<Text>, request: Request, id: Str) -> Response {
 
 // Takes back a mistaken registration. Without a pattern, it has no request or key either.
 pub fn remove_building(edit state: State, edit tx: Tx, id: Str) {
+  claim succeeds
+    == ((old tx).role >= locksmith_role
+      and (old state).buildings.row(id) is not none
+      and is_unused(old state, id))
+  claim if succeeds {
+    state.buildings.row(id) is none and state.buildings.differs_only_at((old state).buildings, id)
+  }
+
   owner = error.found(state.buildings.get(id)).owner
   access.permit_change(state, tx, id, :unregister)
   if state.patterns.count_by(it => it.building, id) > 0 or state.signatories.count_under(id) > 0 {
@@ -54,6 +63,11 @@ pub fn remove_building(edit state: State, edit tx: Tx, id: Str) {
 
   state.buildings.remove(id)
   tx.withhold_stored_responses(owner.id)
+}
+
+spec fn is_unused(state: State, id: Str) -> Bool {
+  (every code: Marking { state.patterns.row(code)?.building != id })
+    and (every person: Text { state.signatories.row((id, person)) is none })
 }
 
 fn show(caller: SignedIn<Text>, request: Request, id: Str) -> BuildingResponse {

@@ -8,7 +8,7 @@ import server/verbs { Verbs }
 import ./access
 import ./marking { Marking }
 import ./paging { Page }
-import ./state { CopyLimit, database, Pattern, State }
+import ./state { CopyLimit, database, locksmith_role, Pattern, State }
 
 pub fn add_routes(edit router: http.Router<Text>) {
   router.write("POST /buildings/:id/patterns", register)
@@ -117,6 +117,15 @@ fn unregister(caller: SignedIn<Text>, request: Request, code: Str) -> Response {
 
 // Takes back a mistaken registration, which frees the code for any building.
 pub fn remove_pattern(edit state: State, tx: Tx, code: Marking) {
+  claim succeeds
+    == (tx.role >= locksmith_role
+      and (old state).patterns.row(code) is some(pattern)
+      and (old state).buildings.row(pattern.building) is not none
+      and is_unused(old state, code))
+  claim if succeeds {
+    state.patterns.row(code) is none and state.patterns.differs_only_at((old state).patterns, code)
+  }
+
   pattern = error.found(state.patterns.get(code))
   access.permit_change(state, tx, pattern.building, :unregister)
   if state.requests.count_by(it => it.pattern, code) > 0
@@ -125,4 +134,9 @@ pub fn remove_pattern(edit state: State, tx: Tx, code: Marking) {
   }
 
   state.patterns.remove(code)
+}
+
+spec fn is_unused(state: State, code: Marking) -> Bool {
+  (every id: Text { state.requests.row(id)?.pattern != code })
+    and (every serial: Marking { state.keys.row(serial)?.pattern != code })
 }

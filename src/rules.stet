@@ -44,6 +44,11 @@ pub State is saved_state.Stored {
     )
     proved require kept_requests
 
+    // What the rules on removals are for, said without their indexes.
+    if not tx.skips_proof {
+      proved require if before.is_whole() { after.is_whole() }
+    }
+
     kept_approvals = tx.keeps_rule(
       "only a signatory approves, and in their own name",
       signatory_approves(before, after, tx),
@@ -145,6 +150,26 @@ fn used_patterns_stay(before: State, after: State, tx: Tx) -> Bool {
         and after.keys.count_by(it => it.pattern, code) == 0)
   })
 }
+
+// Every request and key has its pattern, in its own building, and no building is missing.
+spec fn State.is_whole(self) -> Bool {
+  (every id: Text {
+    if @requests.row(id) is some(request) {
+      @patterns.row(request.pattern)?.building == request.building
+    }
+  })
+    and (every serial: Marking {
+      if @keys.row(serial) is some(key) { @patterns.row(key.pattern)?.building == key.building }
+    })
+    and (every code: Marking {
+      if @patterns.row(code) is some(pattern) { @buildings.row(pattern.building) is not none }
+    })
+    and (every key: (Text, Text) {
+      if @signatories.row(key) is not none { @buildings.row(key.0) is not none }
+    })
+}
+
+pub proof fn new_state_is_whole() { claim State {}.is_whole() }
 
 // ## Requests
 
