@@ -12,13 +12,20 @@
 9. Only a building's owner, its signatories and the shop's locksmiths ask for its keys, withdraw a request, undo an approval or report a loss.
 10. Only an account's own person can change its password. Once they have, neither the old password nor an earlier token gets in.
 11. Every key and every request keeps its pattern and its building for good, even if a removal arrives at the same moment as the request.
+12. A pattern is retired only by a locksmith, on its owner's order. It then stays retired, and no key of it is issued, even if an issue arrives at the same moment.
+13. No approval carries over to a replacement. Each of its keys needs a current signatory's approval of its own, and room under the limit that the owner set.
+14. Every key that's out is in exactly one of the two lists of holdings.
 
 ## Other rules
 - A building is one set of locks. Register a wing that needs its own signatories as a building.
 - The shop says who owns a building, as a locksmith registers it, and its owner never changes.
-- A locksmith may remove a pattern, whatever its limit, unless it has a request or has ever had a key. Its code is then free for any building, and starts again with a limit of 0.
+- A locksmith may remove a pattern, whatever its limit, unless it has a request, has ever had a key, is retired or is named as another's replacement. Any order of its own goes with it. Its code is then free for any building, and starts again with a limit of 0.
 - A locksmith may remove a building that has no pattern and no signatory. Its owner and signatories get 403 for either removal unless they're locksmiths, and outsiders get 404. Those come before the 409.
 - What was removed is in no list, and gets 404. A removed building's owner, like a removed signatory, gets 409 `already_done` in place of any earlier reply that they ask for again by its `Idempotency-Key`.
+- On the routes for rekeying and for approving together, a malformed body gets 400 whoever sends it. Then outsiders get 404, and the building's other people 403. An order is then refused with 400 if it names its own pattern, 404 if the building has no such pattern, and 409 if either is retired.
+- An order stands until it's replaced or cancelled, even if its replacement is retired first. It then can't be carried out, and the owner has to name another. Two patterns may name each other, and several may name the same one.
+- A retirement goes by a holder's exact name, so "Di" and "di" are two holders. It counts a request whose approval has lapsed as open. It makes its requests whatever the replacement's limit is.
+- A retirement can't be undone, and a building that has a retired pattern can't be removed.
 - One server is one shop, and its serial numbers and pattern codes are unique across all of its buildings.
 - A serial number or a pattern's code is 1 to 64 of A-Z, 0-9, "-" and ".", and doesn't start with ".". Case and the spaces around it are ignored, but "1-23" and "12-3" are different.
 - A building's or a holder's name is one line of up to 200 characters, and can't be just spaces and invisible characters. A holder needs no account.
@@ -41,7 +48,7 @@
 - A forgotten password can't be reset, and a restart with the old `MANAGER_PASSWORD` doesn't bring that one back.
 - One address can make 600 accounts at once, and 600 more each hour. Then it gets 429.
 - A token lasts 30 days. An account has up to 20, and another login ends the one that was used longest ago.
-- A building has at most 1,000 signatories, and 10,000 requests that have no key yet.
+- A building has at most 1,000 signatories, and 10,000 requests that have no key yet. A retirement counts those that it would leave, after its withdrawals.
 - A building has no daily allowance of changes, since that would refuse a large building's busiest day. The reply to each change with an `Idempotency-Key` is kept in memory for a day, at up to 2 KB, and for up to 100,000 changes an account. So a building's people can fill the store, and then no customer can ask for a key for up to a day. With 128M of memory one account can do that alone, so allow at least 512M, where it takes several.
-- When the store's memory is full, a change that adds data gets 507, as a report of a loss may. An owner can still log in, change their password, remove a signatory or lower a limit, and the manager can dismiss a locksmith.
-- The shop's own changes go on a little longer, and can use up the reserve for those. Then a signatory's removal, a limit or a dismissal has to be sent without an `Idempotency-Key`, and a customer's login gets 507, until `STET_MEMORY` is raised.
+- When the store's memory is full, a change that adds data gets 507, as a report of a loss may. An owner can still log in, change their password, remove a signatory, lower a limit or cancel an order, and the manager can dismiss a locksmith.
+- The shop's own changes go on a little longer, and can use up the reserve for those. Then a signatory's removal, a limit, a cancellation or a dismissal has to be sent without an `Idempotency-Key`, and a customer's login gets 507, until `STET_MEMORY` is raised.
