@@ -13,6 +13,7 @@ pub type Action =
   | add_pattern
   | unregister
   | set_limit
+  | order_replacement
   | ask
   | approve
   | withdraw
@@ -22,7 +23,7 @@ pub type Action =
 
 table may(part: Part, action: Action) -> Bool {
   _          | :see or :ask or :withdraw or :report_loss => true
-  :owner     | :appoint or :set_limit                    => true
+  :owner     | :appoint or :set_limit or :order_replacement => true
   :signatory | :approve                                  => true
   :locksmith | :add_pattern or :unregister or :issue or :take_back => true
   _          | _                                         => false

@@ -18,6 +18,7 @@ import ./keys
 import ./locksmiths
 import ./patterns
 import ./privacy
+import ./rekeying
 import ./requests
 import ./review
 import ./signatories
@@ -38,6 +39,7 @@ fn add_routes(edit router: http.Router<Text>) {
   requests.add_routes(edit router)
   issuing.add_routes(edit router)
   keys.add_routes(edit router)
+  rekeying.add_routes(edit router)
   review.add_routes(edit router)
   router.health("/healthz", () => true)
 }

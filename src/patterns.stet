@@ -17,11 +17,17 @@ pub fn add_routes(edit router: http.Router<Text>) {
   router.write("DELETE /patterns/:code", unregister)
 }
 
-pub data PatternResponse is Json { code: Text, building: Text, limit: Int, unreturned: Int }
+pub data PatternResponse is Json {
+  code: Text,
+  building: Text,
+  limit: Int,
+  unreturned: Int,
+  replacement: Marking?,
+}
 
-fn response_for(state: State, code: Str, pattern: Pattern) -> PatternResponse {
-  unreturned = state.unreturned_count(code)
-  PatternResponse { code, building: pattern.building, limit: pattern.limit, unreturned }
+pub fn response_for(state: State, code: Str, pattern: Pattern) -> PatternResponse {
+  Pattern { building, limit, replacement } = pattern
+  PatternResponse { code, building, limit, unreturned: state.unreturned_count(code), replacement }
 }
 
 data NewPattern is Json { code: Text }
@@ -133,10 +139,15 @@ pub fn remove_pattern(edit state: State, tx: Tx, code: Marking) {
     fail error.conflict("This pattern has a request, or has had a key.", code: "pattern_in_use")
   }
 
+  if state.patterns.count_by(it => it.replacement, code) > 0 {
+    fail error.conflict("This pattern is another's replacement.", code: "pattern_in_use")
+  }
+
   state.patterns.remove(code)
 }
 
 spec fn is_unused(state: State, code: Marking) -> Bool {
   (every id: Text { state.requests.row(id)?.pattern != code })
     and (every serial: Marking { state.keys.row(serial)?.pattern != code })
+    and (every other: Marking { state.patterns.row(other)?.replacement != code })
 }

@@ -10,6 +10,7 @@ import ./keys { Event }
 import ./marking { Marking }
 import ./paging { Wanted }
 import ./patterns
+import ./rekeying
 import ./requests
 import ./review { Search }
 import ./signatories
@@ -34,6 +35,8 @@ pub type Change =
   | add_pattern(building: Text, code: Marking)
   | remove_pattern(Marking)
   | set_limit(Marking, CopyLimit)
+  | order(Marking, Marking)
+  | cancel_order(Marking)
   | ask(Marking, Name)
   | approve(Text)
   | withdraw(Text)
@@ -107,6 +110,8 @@ fn send_change(edit state: State, edit tx: Tx, change: Change) {
     :add_pattern(id, code) => _ = patterns.add_pattern(edit state, tx, id, code)
     :remove_pattern(code) => patterns.remove_pattern(edit state, tx, code)
     :set_limit(code, limit) => _ = patterns.change_limit(edit state, edit tx, code, limit)
+    :order(code, replacement) => _ = rekeying.place_order(edit state, tx, code, replacement)
+    :cancel_order(code) => rekeying.cancel_order(edit state, edit tx, code)
     :ask(code, holder) => _ = requests.add_request(edit state, edit tx, code, holder)
     :approve(id) => _ = requests.add_approval(edit state, tx, id)
     :withdraw(id) => requests.remove_request(edit state, tx, id)
@@ -120,6 +125,7 @@ spec fn building_changed(state: State, change: Change) -> Text? {
     :remove_building(id) | :appoint(id, _) | :remove(id, _) | :add_pattern(id, _) => id
     :remove_pattern(code) | :set_limit(code, _) | :ask(code, _) =>
       state.patterns.row(code)?.building
+    :order(code, _) | :cancel_order(code) => state.patterns.row(code)?.building
     :approve(id) | :withdraw(id) | :issue(id, _, _) => state.requests.row(id)?.building
     :record(serial, _) => state.keys.row(serial)?.building
   }

@@ -38,6 +38,16 @@ pub State is saved_state.Stored {
     )
     proved require kept_used_patterns
 
+    kept_orders = tx.keeps_rule(
+      "only the owner orders a replacement, which is another of the building's patterns",
+      owner_orders(before, after, tx),
+    )
+    proved require kept_orders
+
+    kept_replacements =
+      tx.keeps_rule("a replacement isn't removed", replacements_stay(before, after))
+    proved require kept_replacements
+
     kept_requests = tx.keeps_rule(
       "a request is for its building's pattern, and isn't altered",
       requests_stay(before, after),
@@ -170,6 +180,24 @@ spec fn State.is_whole(self) -> Bool {
 }
 
 pub proof fn new_state_is_whole() { claim State {}.is_whole() }
+
+// ## Rekeying
+
+fn owner_orders(before: State, after: State, tx: Tx) -> Bool {
+  after.patterns.all_changes(before.patterns, (code, was, now) => {
+    pattern = now else return true
+    if pattern.replacement == was?.replacement { return true }
+    if not before.is_owner(pattern.building, tx.user_id) { return false }
+    replacement = pattern.replacement else return true
+    replacement != code and after.patterns.get(replacement)?.building == pattern.building
+  })
+}
+
+fn replacements_stay(before: State, after: State) -> Bool {
+  after.patterns.all_changes(before.patterns, (code, _, now) => {
+    now is not none or after.patterns.count_by(it => it.replacement, code) == 0
+  })
+}
 
 // ## Requests
 

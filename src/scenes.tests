@@ -71,7 +71,23 @@ pub fn mill_house() -> Site {
   site
 }
 
+// Mill House, with a limit of 9 for MH-A and of 0 for MH-B. Of MH-A, Hana holds A-1 and A-2, Bo's
+// A-3 is lost, Cy's A-4 is returned, and Di holds A-5.
+pub fn before_rekeying() -> Site {
+  mill = mill_house()
+  expect put_limit(mill.owner, "MH-A", 9).status() == 200
+  expect mill.add_pattern("MH-B").status() == 201
+  for at, holder in ["Hana", "Hana", "Bo", "Cy", "Di"] {
+    expect mill.issue("A-{at + 1}", holder).status() == 201
+  }
+
+  expect send_event(mill.owner, "A-3", "lost").status() == 200
+  expect send_event(mill.locksmith, "A-4", "returned").status() == 200
+  mill
+}
+
 pub fn Site.path(self) -> Text { "/buildings/{@id}" }
+pub fn Site.list(self, name: Str) -> Reply { @owner.get("{@path()}/{name}") }
 pub fn Site.appoint(self, name: Str) -> Reply { @owner.put("{@path()}/signatories/{name}", "") }
 pub fn Site.remove(self, name: Str) -> Reply { @owner.delete("{@path()}/signatories/{name}") }
 
@@ -81,6 +97,14 @@ pub fn Site.add_pattern(self, code: Str) -> Reply {
 
 pub fn put_limit(by: TestClient, pattern: Str, limit: Int) -> Reply {
   by.put("/patterns/{pattern}/limit", json.object().put("limit", limit).finish())
+}
+
+pub fn put_order(by: TestClient, pattern: Str, replacement: Str) -> Reply {
+  by.put("/patterns/{pattern}/replacement", json.object().put("code", replacement).finish())
+}
+
+pub fn delete_order(by: TestClient, pattern: Str) -> Reply {
+  by.delete("/patterns/{pattern}/replacement")
 }
 
 pub fn ask(by: TestClient, pattern: Str, holder: Str) -> Reply {

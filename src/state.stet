@@ -61,11 +61,15 @@ pub SignatoryIndexes is store.Indexes<(Text, Text), Appointment> {
 
 pub type CopyLimit = Int where it >= 0
 
-pub data Pattern { building: Text, limit: CopyLimit }
-pub data PatternIndexes { building: store.Index<Text> }
+// `replacement` is the owner's present order.
+pub data Pattern { building: Text, limit: CopyLimit, replacement: Marking? = none }
+pub data PatternIndexes { building: store.Index<Text>, replacement: store.Index<Text> }
 
 pub PatternIndexes is store.Indexes<Marking, Pattern> {
-  fn add_keys(edit self, _code: Marking, pattern: Pattern) { @building.add(pattern.building) }
+  fn add_keys(edit self, _code: Marking, pattern: Pattern) {
+    @building.add(pattern.building)
+    if pattern.replacement is some(code) { @replacement.add(code) }
+  }
 }
 
 // `appointment` is the id of the approver's Appointment at the time.

@@ -23,8 +23,9 @@ fn request_at(stage: Stage) -> KeyRequest {
 }
 
 // Olga owns the mill, and Sam signs for it. Its pattern A has a limit of 2, and one key, which is
-// lost. Its pattern C has a key that's held, D is unused, and E has only a request. Bea owns the
-// shed, and signs for it. She also owns the hut, which has only a pattern, and the empty yard.
+// lost. Its pattern C has a key that's held, D is unused, and E has only a request. F is ordered as
+// C's replacement. Bea owns the shed, and signs for it. She also owns the hut, which has only a
+// pattern, and the empty yard.
 fn sample() -> State {
   var state = State {}
   state.buildings.put("mill", Building { name: "Mill", owner: person("olga") })
@@ -41,7 +42,8 @@ fn sample() -> State {
   state.requests.put("lapsed", request_at(:approved(old_approval())))
   state.requests.put("used", request_at(:issued("S-1")))
   state.keys.put("S-1", lost_key())
-  state.patterns.put("C", Pattern { building: "mill", limit: 1 })
+  state.patterns.put("C", Pattern { building: "mill", limit: 1, replacement: "F" })
+  state.patterns.put("F", Pattern { building: "mill", limit: 0 })
   state.keys.put("S-0", held_key())
   state.patterns.put("D", Pattern { building: "mill", limit: 9 })
   state.patterns.put("E", Pattern { building: "mill", limit: 0 })
@@ -110,6 +112,21 @@ test "a pattern isn't removed by the change that gives it a request" {
     state.requests.put("new", request)
     state.patterns.remove("D")
   })
+}
+
+test "only the owner orders a replacement, which is another of the building's patterns" {
+  user = each("olga", "sam", "lou", "bea")
+  code: Marking? = each(some("D"), none, some("C"), some("H"), some("UNKNOWN"))
+  expect is_allowed(user, state => {
+    _ = state.patterns.update("C", pattern => { pattern.replacement = code })
+  }) == (user == "olga" and (code is none or code == "D"))
+
+  preordered = Pattern { building: "mill", limit: 0, replacement: "D" }
+  expect not is_allowed(user, state => state.patterns.put("B", preordered))
+}
+
+test "a replacement isn't removed" {
+  expect broken_rule("lou", state => state.patterns.remove("F")) == "a replacement isn't removed"
 }
 
 test "a request is for its building's pattern, and isn't altered" {

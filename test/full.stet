@@ -39,6 +39,8 @@ fn main() {
   mill = add_building(shop, "A")
   ensure(status_of(owner, "PUT", "/patterns/A/limit", `{"limit":2}`) == 200, "no limit")
   ensure(status_of(owner, "PUT", "/buildings/{mill}/signatories/sam") == 204, "no signatory")
+  ensure(status_of(shop, "POST", "/buildings/{mill}/patterns", `{"code":"Z"}`) == 201, "no pattern")
+  ensure(status_of(owner, "PUT", "/patterns/A/replacement", `{"code":"Z"}`) == 200, "no order")
 
   fillers: List<Str> = ["B", "C", "D", "E", "F", "G", "H", "I", "J", "K", "L", "M"]
   for pattern in fillers { _ = add_building(shop, pattern) }
@@ -48,6 +50,9 @@ fn main() {
   // The idempotency key is stored, so even a change that adds no row needs room.
   lowered = status_of(owner, "PUT", "/patterns/A/limit", `{"limit":0}`, idempotency_key: "lower")
   ensure(lowered == 200, "a full store stopped a limit from being lowered")
+
+  cancelled = status_of(owner, "DELETE", "/patterns/A/replacement", idempotency_key: "cancel")
+  ensure(cancelled == 204, "a full store kept an order")
 
   removed =
     status_of(owner, "DELETE", "/buildings/{mill}/signatories/sam", idempotency_key: "remove")
