@@ -14,6 +14,7 @@ pub type Action =
   | unregister
   | set_limit
   | order_replacement
+  | retire
   | ask
   | approve
   | withdraw
@@ -25,7 +26,7 @@ table may(part: Part, action: Action) -> Bool {
   _          | :see or :ask or :withdraw or :report_loss => true
   :owner     | :appoint or :set_limit or :order_replacement => true
   :signatory | :approve                                  => true
-  :locksmith | :add_pattern or :unregister or :issue or :take_back => true
+  :locksmith | :add_pattern or :unregister or :retire or :issue or :take_back => true
   _          | _                                         => false
 }
 

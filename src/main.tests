@@ -4,8 +4,8 @@ import server/access_test { Customer }
 import server/request_search
 import server/scenarios { as_user }
 import ./scenes {
-  ask, log_in, new_site, put_order, register_building, send_event, send_password, sign_up,
-  with_server,
+  ask, log_in, new_site, put_limit, put_order, register_building, send_event, send_password,
+  sign_up, Site, with_server,
 }
 
 // A customer is a building's people. The shop serves every customer.
@@ -21,6 +21,9 @@ fn set_up_customer(name: Str) -> Customer {
 
   _ = (site.add_pattern("{name}-SLIP"), site.locksmith.delete("/patterns/{name}-SLIP"))
   _ = (site.add_pattern("{name}-NEXT"), put_order(site.owner, site.pattern, "{name}-NEXT"))
+  former = Site { ..site, pattern: "{name}-OLD" }
+  _ = (site.add_pattern(former.pattern), put_limit(site.owner, former.pattern, 1))
+  _ = (former.issue("{name}-3", "{name} Rekeyed"), former.rekey("{name}-NEXT"))
   slip = register_building(site.locksmith, "{name} Slip", site.owner.name).text_at("id")
   _ = site.locksmith.delete("/buildings/{slip}")
   changed = send_password(sign_up("{name}-spare"), "{name}-spare password", "{name} new password")
@@ -37,6 +40,7 @@ fn set_up_customer(name: Str) -> Customer {
       "DELETE /buildings/:id",
       "POST /buildings/:id/patterns",
       "DELETE /patterns/:code",
+      "/patterns/:code/retire",
       "/requests/:id/issue",
       "/keys/:serial/returned",
       "/keys/:serial/destroyed",

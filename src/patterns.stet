@@ -8,7 +8,7 @@ import server/verbs { Verbs }
 import ./access
 import ./marking { Marking }
 import ./paging { Page }
-import ./state { CopyLimit, database, locksmith_role, Pattern, State }
+import ./state { CopyLimit, database, locksmith_role, Pattern, Stamp, State }
 
 pub fn add_routes(edit router: http.Router<Text>) {
   router.write("POST /buildings/:id/patterns", register)
@@ -23,11 +23,19 @@ pub data PatternResponse is Json {
   limit: Int,
   unreturned: Int,
   replacement: Marking?,
+  retired: Stamp?,
 }
 
 pub fn response_for(state: State, code: Str, pattern: Pattern) -> PatternResponse {
-  Pattern { building, limit, replacement } = pattern
-  PatternResponse { code, building, limit, unreturned: state.unreturned_count(code), replacement }
+  Pattern { building, limit, replacement, retired } = pattern
+  unreturned = state.unreturned_count(code)
+  PatternResponse { code, building, limit, unreturned, replacement, retired }
+}
+
+pub fn refuse_if_retired(pattern: Pattern) {
+  if pattern.retired is not none {
+    fail error.conflict("That pattern is retired.", code: "pattern_retired")
+  }
 }
 
 data NewPattern is Json { code: Text }
@@ -95,7 +103,8 @@ fn set_limit(caller: SignedIn<Text>, request: Request, code: Str, new: NewLimit)
 pub fn change_limit(edit state: State, edit tx: Tx, code: Marking, limit: CopyLimit) -> Pattern {
   claim succeeds
     == ((old state).patterns.row(code) is some(pattern)
-      and access.owns(old state, (old tx).user_id, pattern.building))
+      and access.owns(old state, (old tx).user_id, pattern.building)
+      and pattern.retired is none)
   claim if succeeds {
     state.patterns.row(code) == result
       and result.limit == limit
@@ -106,6 +115,7 @@ pub fn change_limit(edit state: State, edit tx: Tx, code: Marking, limit: CopyLi
 
   var pattern = error.found(state.patterns.get(code))
   access.permit_change(state, tx, pattern.building, :set_limit)
+  refuse_if_retired(pattern)
   pattern.limit = limit
   state.patterns.put(code, pattern)
   tx.allow_when_full()
@@ -139,15 +149,19 @@ pub fn remove_pattern(edit state: State, tx: Tx, code: Marking) {
     fail error.conflict("This pattern has a request, or has had a key.", code: "pattern_in_use")
   }
 
-  if state.patterns.count_by(it => it.replacement, code) > 0 {
-    fail error.conflict("This pattern is another's replacement.", code: "pattern_in_use")
+  if pattern.retired is not none or state.patterns.count_by(it => it.replacement, code) > 0 {
+    fail error.conflict(
+      "This pattern is retired, or is another's replacement.",
+      code: "pattern_in_use",
+    )
   }
 
   state.patterns.remove(code)
 }
 
 spec fn is_unused(state: State, code: Marking) -> Bool {
-  (every id: Text { state.requests.row(id)?.pattern != code })
+  state.patterns.row(code)?.retired is none
+    and (every id: Text { state.requests.row(id)?.pattern != code })
     and (every serial: Marking { state.keys.row(serial)?.pattern != code })
     and (every other: Marking { state.patterns.row(other)?.replacement != code })
 }

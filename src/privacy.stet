@@ -37,6 +37,7 @@ pub type Change =
   | set_limit(Marking, CopyLimit)
   | order(Marking, Marking)
   | cancel_order(Marking)
+  | retire(Marking, Marking)
   | ask(Marking, Name)
   | approve(Text)
   | withdraw(Text)
@@ -112,6 +113,7 @@ fn send_change(edit state: State, edit tx: Tx, change: Change) {
     :set_limit(code, limit) => _ = patterns.change_limit(edit state, edit tx, code, limit)
     :order(code, replacement) => _ = rekeying.place_order(edit state, tx, code, replacement)
     :cancel_order(code) => rekeying.cancel_order(edit state, edit tx, code)
+    :retire(code, replacement) => _ = rekeying.retire_pattern(edit state, tx, code, replacement)
     :ask(code, holder) => _ = requests.add_request(edit state, edit tx, code, holder)
     :approve(id) => _ = requests.add_approval(edit state, tx, id)
     :withdraw(id) => requests.remove_request(edit state, tx, id)
@@ -125,7 +127,7 @@ spec fn building_changed(state: State, change: Change) -> Text? {
     :remove_building(id) | :appoint(id, _) | :remove(id, _) | :add_pattern(id, _) => id
     :remove_pattern(code) | :set_limit(code, _) | :ask(code, _) =>
       state.patterns.row(code)?.building
-    :order(code, _) | :cancel_order(code) => state.patterns.row(code)?.building
+    :order(code, _) | :cancel_order(code) | :retire(code, _) => state.patterns.row(code)?.building
     :approve(id) | :withdraw(id) | :issue(id, _, _) => state.requests.row(id)?.building
     :record(serial, _) => state.keys.row(serial)?.building
   }

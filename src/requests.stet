@@ -8,6 +8,7 @@ import ./access
 import ./accounts
 import ./marking { Marking }
 import ./paging { Page }
+import ./patterns
 import ./state { Approval, database, KeyRequest, Name, Stamp, State, VisibleName }
 
 const max_open_per_building = 10_000
@@ -78,6 +79,7 @@ pub fn add_request(
   claim succeeds
     == ((old state).patterns.row(pattern) is some(row)
       and access.has_part(old state, (old tx).user_id, (old tx).role, row.building)
+      and row.retired is none
       and (old state).requests.rows_with(it => it.open, row.building).size() < 10_000)
   claim if succeeds {
     state.requests.row(result.0) == result.1
@@ -86,8 +88,10 @@ pub fn add_request(
       and result.1.stage is :pending
   }
 
-  building = error.found(state.patterns.get(pattern)).building
+  registered = error.found(state.patterns.get(pattern))
+  building = registered.building
   access.permit_change(state, tx, building, :ask)
+  patterns.refuse_if_retired(registered)
   if state.requests.count_by(it => it.open, building) >= max_open_per_building {
     fail error.conflict("This building has too many open requests.", code: "too_many_requests")
   }

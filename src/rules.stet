@@ -48,6 +48,18 @@ pub State is saved_state.Stored {
       tx.keeps_rule("a replacement isn't removed", replacements_stay(before, after))
     proved require kept_replacements
 
+    kept_retirements = tx.keeps_rule(
+      "only a locksmith retires a pattern, on its owner's order",
+      locksmith_retires(before, after, tx),
+    )
+    proved require kept_retirements
+
+    kept_retired = tx.keeps_rule(
+      "a retired pattern never changes, and gets no request or key",
+      retired_for_good(before, after),
+    )
+    proved require kept_retired
+
     kept_requests = tx.keeps_rule(
       "a request is for its building's pattern, and isn't altered",
       requests_stay(before, after),
@@ -147,8 +159,8 @@ fn owner_sets_limits(before: State, after: State, tx: Tx) -> Bool {
     (_, none) => true  // `used_patterns_stay` judges a removal.
     (none, some(added)) =>
       is_locksmith(tx) and added.limit == 0 and after.buildings.has(added.building)
-    (some(earlier), some(later)) =>
-      later.building == earlier.building and before.is_owner(earlier.building, tx.user_id)
+    (some(earlier), some(later)) => later.building == earlier.building
+      and (later.limit == earlier.limit or before.is_owner(earlier.building, tx.user_id))
   })
 }
 
@@ -198,6 +210,36 @@ fn replacements_stay(before: State, after: State) -> Bool {
     now is not none or after.patterns.count_by(it => it.replacement, code) == 0
   })
 }
+
+// The order has to be older than this change, and its replacement has to be in use.
+fn locksmith_retires(before: State, after: State, tx: Tx) -> Bool {
+  after.patterns.all_changes(before.patterns, (_, was, now) => {
+    pattern = now else return true
+    if pattern.retired is none { return true }
+    is_locksmith(tx)
+      and pattern.replacement is some(replacement)
+      and was?.replacement == replacement
+      and not after.is_retired(replacement)
+  })
+}
+
+fn retired_for_good(before: State, after: State) -> Bool {
+  gets_no_request = after.requests.all_changes(before.requests, (_, _, now) => {
+    request = now else return true
+    not after.is_retired(request.pattern)
+  })
+
+  gets_no_key = after.keys.all_changes(before.keys, (_, was, now) => {
+    (none, some(key)) = (was, now) else return true
+    not after.is_retired(key.pattern)
+  })
+
+  gets_no_request
+    and gets_no_key
+    and after.patterns.all_old_rows(before.patterns, pattern => pattern.retired is none)
+}
+
+fn State.is_retired(self, code: Marking) -> Bool { @patterns.get(code)?.retired is not none }
 
 // ## Requests
 
@@ -346,7 +388,11 @@ fn stamps_are_true(before: State, after: State, tx: Tx, name: Str) -> Bool {
     appointment.since == if was?.id == appointment.id { was?.since } else { fresh.at }
   })
 
-  on_requests and on_keys and on_appointments
+  on_patterns = after.patterns.all_changes(before.patterns, (_, was, now) => {
+    is_kept_or_new(was?.retired, now?.retired, fresh)
+  })
+
+  on_requests and on_keys and on_appointments and on_patterns
 }
 
 fn is_kept_or_new(earlier: Stamp?, later: Stamp?, fresh: Stamp) -> Bool {

@@ -107,6 +107,16 @@ pub fn delete_order(by: TestClient, pattern: Str) -> Reply {
   by.delete("/patterns/{pattern}/replacement")
 }
 
+pub fn send_retirement(by: TestClient, pattern: Str, replacement: Str) -> Reply {
+  by.post("/patterns/{pattern}/retire", json.object().put("replacement", replacement).finish())
+}
+
+// Orders the replacement, and tries to retire the site's pattern for it.
+pub fn Site.rekey(self, replacement: Str) -> Reply {
+  expect put_order(@owner, @pattern, replacement).status() == 200
+  send_retirement(@locksmith, @pattern, replacement)
+}
+
 pub fn ask(by: TestClient, pattern: Str, holder: Str) -> Reply {
   by.post("/requests", json.object().put("pattern", pattern).put("holder", holder).finish())
 }

@@ -61,8 +61,13 @@ pub SignatoryIndexes is store.Indexes<(Text, Text), Appointment> {
 
 pub type CopyLimit = Int where it >= 0
 
-// `replacement` is the owner's present order.
-pub data Pattern { building: Text, limit: CopyLimit, replacement: Marking? = none }
+pub data Pattern {
+  building: Text,
+  limit: CopyLimit,
+  replacement: Marking? = none,  // the owner's present order, or the one that was carried out
+  retired: Stamp? = none,
+}
+
 pub data PatternIndexes { building: store.Index<Text>, replacement: store.Index<Text> }
 
 pub PatternIndexes is store.Indexes<Marking, Pattern> {

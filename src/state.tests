@@ -22,10 +22,14 @@ fn request_at(stage: Stage) -> KeyRequest {
   KeyRequest { building: "mill", pattern: "A", holder: "Hana", requested: stamp("olga"), stage }
 }
 
+fn retired_pattern() -> Pattern {
+  Pattern { building: "mill", limit: 9, replacement: "A", retired: stamp("lou") }
+}
+
 // Olga owns the mill, and Sam signs for it. Its pattern A has a limit of 2, and one key, which is
 // lost. Its pattern C has a key that's held, D is unused, and E has only a request. F is ordered as
-// C's replacement. Bea owns the shed, and signs for it. She also owns the hut, which has only a
-// pattern, and the empty yard.
+// C's replacement, and R is retired. Bea owns the shed, and signs for it. She also owns the hut,
+// which has only a pattern, and the empty yard.
 fn sample() -> State {
   var state = State {}
   state.buildings.put("mill", Building { name: "Mill", owner: person("olga") })
@@ -44,6 +48,7 @@ fn sample() -> State {
   state.keys.put("S-1", lost_key())
   state.patterns.put("C", Pattern { building: "mill", limit: 1, replacement: "F" })
   state.patterns.put("F", Pattern { building: "mill", limit: 0 })
+  state.patterns.put("R", retired_pattern())
   state.keys.put("S-0", held_key())
   state.patterns.put("D", Pattern { building: "mill", limit: 9 })
   state.patterns.put("E", Pattern { building: "mill", limit: 0 })
@@ -53,7 +58,10 @@ fn sample() -> State {
 
 // Returns the first rule that `user` breaks by making this edit to the sample. Lou is a locksmith.
 fn broken_rule(user: Str, make_edit: fn(edit State)) -> Text? {
-  before = sample()
+  broken_from(sample(), user, make_edit)
+}
+
+fn broken_from(before: State, user: Str, make_edit: fn(edit State)) -> Text? {
   role = if user == "lou" { locksmith_role } else { 0 }
   var after = copy before, tx = saved_state.fake_tx(user, Moment.epoch(), role)
   make_edit(edit after)
@@ -127,6 +135,47 @@ test "only the owner orders a replacement, which is another of the building's pa
 
 test "a replacement isn't removed" {
   expect broken_rule("lou", state => state.patterns.remove("F")) == "a replacement isn't removed"
+}
+
+fn retire(edit state: State, code: Marking, given: Stamp) {
+  _ = state.patterns.update(code, pattern => { pattern.retired = given })
+}
+
+test "only a locksmith retires a pattern, on its owner's order" {
+  (user, code) = (each("olga", "sam", "lou", "eve"), each("C", "D"))
+  expect is_allowed(user, state => retire(edit state, code, stamp(user)))
+    == (user == "lou" and code == "C")
+}
+
+test "a pattern isn't retired for one that's retired, or by the change that orders it" {
+  rule = "only a locksmith retires a pattern, on its owner's order"
+  var before = sample()
+  retire(edit before, "F", stamp("lou"))
+  expect broken_from(before, "lou", state => retire(edit state, "C", stamp("lou"))) == rule
+
+  var owned = sample()
+  owned.buildings.put("mill", Building { name: "Mill", owner: person("lou") })
+  expect broken_from(owned, "lou", state => state.patterns.put("D", retired_pattern())) == rule
+}
+
+test "a retired pattern never changes, and gets no request or key" {
+  rule = "a retired pattern never changes, and gets no request or key"
+  revived = Pattern { ..retired_pattern(), retired: none }
+  expect broken_rule(each("olga", "lou"), state => state.patterns.put("R", revived)) == rule
+  expect broken_rule("lou", state => state.patterns.remove("R")) == rule
+  expect not is_allowed("olga", state => state.patterns.put("R", Pattern {
+    ..retired_pattern(),
+    limit: 1,
+  }))
+
+  asked = KeyRequest { ..request_at(:pending), pattern: "R" }
+  expect broken_rule("olga", state => state.requests.put("new", asked)) == rule
+
+  var before = sample()
+  retire(edit before, "A", stamp("lou"))
+  expect broken_from(before, "lou", state => add_key(edit state, "S-2", key_for("approved")))
+    == rule
+  expect broken_from(before, "lou", state => state.keys.put("S-2", key_for("approved"))) == rule
 }
 
 test "a request is for its building's pattern, and isn't altered" {
@@ -242,7 +291,7 @@ test "only a building's people change its requests and keys" {
   expect is_allowed(user, state => state.keys.put("S-0", lost)) == has_a_part
 }
 
-type Stamped = request | approval | issue | loss | handing_in | destruction
+type Stamped = request | approval | issue | loss | handing_in | destruction | retirement
 
 // Has someone who may take the step take it, and gives them their own stamp to alter.
 fn rule_broken_by(step: Stamped, alter: fn(Stamp) -> Stamp) -> Text? {
@@ -256,6 +305,7 @@ fn rule_broken_by(step: Stamped, alter: fn(Stamp) -> Stamp) -> Text? {
     :loss => state.keys.put("S-0", Key { ..held_key(), lost: given })
     :handing_in => state.keys.put("S-0", Key { ..held_key(), returned: given })
     :destruction => state.keys.put("S-0", Key { ..held_key(), destroyed: given })
+    :retirement => retire(edit state, "C", given)
   })
 }
 
