@@ -113,7 +113,8 @@ fn send_change(edit state: State, edit tx: Tx, change: Change) {
     :set_limit(code, limit) => _ = patterns.change_limit(edit state, edit tx, code, limit)
     :order(code, replacement) => _ = rekeying.place_order(edit state, tx, code, replacement)
     :cancel_order(code) => rekeying.cancel_order(edit state, edit tx, code)
-    :retire(code, replacement) => _ = rekeying.retire_pattern(edit state, tx, code, replacement)
+    :retire(code, replacement) =>
+      _ = rekeying.retire_pattern(edit state, edit tx, code, replacement)
     :ask(code, holder) => _ = requests.add_request(edit state, edit tx, code, holder)
     :approve(id) => _ = requests.add_approval(edit state, tx, id)
     :withdraw(id) => requests.remove_request(edit state, tx, id)

@@ -1,6 +1,7 @@
 // Changing a building's locks. The owner orders a pattern's replacement, and a locksmith retires
 // the pattern once the locks have been changed.
 import error
+import format
 import json { Json }
 import server/http { Request, Response, SignedIn }
 import server/saved_state { Tx }
@@ -8,8 +9,9 @@ import server/verbs { Verbs }
 import ./access
 import ./accounts
 import ./marking { Marking }
-import ./patterns
-import ./state { database, Pattern, State }
+import ./patterns { PatternResponse }
+import ./requests
+import ./state { database, KeyRequest, Name, Pattern, State }
 
 pub fn add_routes(edit router: http.Router<Text>) {
   router.write("PUT /patterns/:code/replacement", order)
@@ -68,32 +70,85 @@ pub fn cancel_order(edit state: State, edit tx: Tx, code: Marking) {
 // The locksmith names the replacement, in case the owner has changed the order since it was read.
 data Retirement is Json { replacement: Text }
 
+data RetiredResponse is Json { pattern: format.Flat<PatternResponse>, new_requests: Int }
+
 // It's all one change, so an issue comes either before it, or after and finds no request.
 fn retire(caller: SignedIn<Text>, request: Request, code: Str, sent: Retirement) -> Response {
   (marked, replacement) = (marking.in_path(code), marking.in_field("replacement", sent.replacement))
   database.write(request, caller, (state, tx) => {
-    pattern = retire_pattern(edit state, tx, marked, replacement)
-    http.json_of(200, patterns.response_for(state, marked, pattern))
+    (pattern, new_requests) = retire_pattern(edit state, edit tx, marked, replacement)
+    shown = format.Flat(patterns.response_for(state, marked, pattern))
+    http.json_of(200, RetiredResponse { pattern: shown, new_requests })
   })
 }
 
-pub fn retire_pattern(edit state: State, tx: Tx, code: Marking, replacement: Marking) -> Pattern {
+// Returns the pattern, and how many requests were made for its replacement.
+pub fn retire_pattern(
+  edit state: State,
+  edit tx: Tx,
+  code: Marking,
+  replacement: Marking,
+) -> (Pattern, Int) {
   var pattern = error.found(state.patterns.get(code))
-  access.permit_change(state, tx, pattern.building, :retire)
+  building = pattern.building
+  access.permit_change(state, tx, building, :retire)
   if pattern.replacement != replacement {
     fail error.conflict("The owner hasn't ordered that replacement.", code: "not_ordered")
   }
 
   patterns.refuse_if_retired(pattern)
-  patterns.refuse_if_retired(state.patterns.get(replacement) else panic("a replacement stays"))
+  successor = state.patterns.get(replacement) else panic("a replacement isn't removed")
+  patterns.refuse_if_retired(successor)
 
-  for id in open_requests(state, code) { state.requests.remove(id) }
-  pattern.retired = accounts.stamp(tx)
+  withdrawn = open_requests(state, code)
+  holders = unmatched(holders_of(state, code), holders_of(state, replacement))
+  left_open = state.requests.count_by(it => it.open, building) - withdrawn.size
+  if left_open + holders.size > requests.max_open_per_building { fail requests.too_many() }
+
+  stamp = accounts.stamp(tx)
+  for id in withdrawn { state.requests.remove(id) }
+  for holder in holders {
+    asked = KeyRequest { building, pattern: replacement, holder, requested: stamp }
+    state.requests.insert(tx.new_id(), asked)
+  }
+
+  pattern.retired = stamp
   state.patterns.put(code, pattern)
-  pattern
+  (pattern, holders.size)
 }
 
 fn open_requests(state: State, code: Marking) -> List<Text> {
   rows = state.requests.all_with_key(it => it.pattern, code)
   rows.filter_map(row => if row.value().stage is :issued(_) { none } else { some(row.key()) })
 }
+
+// A name for each of the pattern's held keys, and for each of its open requests.
+fn holders_of(state: State, code: Marking) -> List<Name> {
+  var holders = List<Name>()
+  for row in state.keys.all_with_key(it => it.unreturned, code) {
+    if row.value().status() is :held { holders.push(row.value().holder) }
+  }
+
+  for row in state.requests.all_with_key(it => it.pattern, code) {
+    if row.value().stage is not :issued(_) { holders.push(row.value().holder) }
+  }
+
+  holders
+}
+
+// What's left of `wanted` once each name in `covered` has cancelled one that's exactly the same.
+fn unmatched(wanted: [Name], covered: [Name]) -> List<Name> {
+  var spare = Map<Text, Int>(), left = List<Name>()
+  for name in covered { spare.increment(name) }
+  for name in wanted {
+    if spare.get(name) is some(count) and count > 0 {
+      spare[name] = count - 1
+    } else {
+      left.push(name)
+    }
+  }
+
+  left
+}
+
+expect unmatched(["Hana", "di", "Hana", "Di"], ["Di", "Di", "Hana", "Bo"]) == ["di", "Hana"]

@@ -1,8 +1,8 @@
 import tasks
-import server/scenarios { anonymous }
+import server/scenarios { anonymous, kill, start }
 import ./scenes {
   ask, before_rekeying, delete_order, new_site, put_limit, put_order, refusal, register_building,
-  send_issue, send_retirement, sign_up, Site, with_server,
+  send_event, send_issue, send_retirement, sign_up, Site, with_server,
 }
 
 with scenarios
@@ -216,5 +216,132 @@ test "of a retirement and a change to its order that arrive at once, just one su
     } else {
       expect refusal(retired) == "409 not_ordered" and changed.status() < 300
     }
+  })
+}
+
+// ## Requests for the replacement
+
+// The open requests, sorted, as in "Di MH-B pending".
+fn waiting(site: Site) -> List<Text> {
+  page = site.list("requests")
+  List
+    .filled_by(page.int_at("items.size"), at => {
+      ["holder", "pattern", "status"].map(field => page.text_at("items.{at}.{field}")).join(" ")
+    })
+    .sorted()
+}
+
+test "each held key gets a pending request for the replacement, and neither limit changes" {
+  with_server(() => {
+    mill = before_rekeying()
+    retired = mill.rekey("mh-b")
+    expect retired.int_at("new_requests") == 3 and retired.text_at("code") == "MH-A"
+    for _ in 0..2 {
+      expect waiting(mill) == ["Di MH-B pending", "Hana MH-B pending", "Hana MH-B pending"]
+      for at in 0..3 {
+        expect mill.list("requests").json_at("items.{at}.requested") == retired.json_at("retired")
+      }
+
+      listed = mill.list("patterns")
+      expect listed.json_at("items.0.retired") == retired.json_at("retired")
+      expect listed.int_at("items.0.limit") == 9 and listed.int_at("items.0.unreturned") == 4
+      expect listed.int_at("items.1.limit") == 0 and listed.int_at("items.1.unreturned") == 0
+      kill()
+      start([])
+    }
+  })
+}
+
+test "a holder's keys and requests of the replacement are subtracted, by the exact name" {
+  with_server(() => {
+    mill = before_rekeying()
+    _ = put_limit(mill.owner, "MH-B", 9)
+    expect Site { ..mill, pattern: "MH-B" }.issue("B-1", "Hana").status() == 201
+    (own, approved) = (ask(mill.owner, "MH-B", "Di"), mill.approved_request("Bo"))
+    expect mill.issue("A-6", "di").status() == 201
+
+    expect mill.rekey("MH-B").int_at("new_requests") == 3
+    expect waiting(mill) == ["Bo", "Di", "Hana", "di"].map(name => "{name} MH-B pending")
+    expect mill.owner.get("/requests/{own.text_at("id")}").body == own.body
+    expect mill.owner.get("/requests/{approved}").status() == 404
+    expect send_issue(mill.locksmith, approved, "A-7", "Bo").status() == 404
+  })
+}
+
+test "only held keys of the replacement are subtracted, and only from their own holder's" {
+  with_server(() => {
+    mill = before_rekeying()
+    _ = put_limit(mill.owner, "MH-B", 9)
+    for at, holder in ["Hana", "Di", "Di", "Di", "Zed"] {
+      expect Site { ..mill, pattern: "MH-B" }.issue("B-{at}", holder).status() == 201
+    }
+
+    expect send_event(mill.locksmith, "B-0", each("lost", "returned", "destroyed")).status() == 200
+    expect mill.rekey("MH-B").int_at("new_requests") == 2
+    expect waiting(mill) == ["Hana MH-B pending", "Hana MH-B pending"]
+  })
+}
+
+test "a replacement is replaced in turn, and no approval carries over" {
+  with_server(() => {
+    mill = before_rekeying()
+    _ = (mill.rekey("MH-B"), mill.add_pattern("MH-C"), mill.appoint("lou"))
+    first = mill.list("requests").text_at("items.0.id")
+    expect scenes.send_approval(mill.locksmith, first).status() == 200
+
+    expect Site { ..mill, pattern: "MH-B" }.rekey("MH-C").int_at("new_requests") == 3
+    expect waiting(mill) == ["Di MH-C pending", "Hana MH-C pending", "Hana MH-C pending"]
+  })
+}
+
+test "an issue that arrives with a retirement comes first or not at all, and its holder gets one request" {
+  with_server(() => {
+    mill = before_rekeying()
+    id = mill.approved_request("Eve")
+    _ = put_order(mill.owner, "MH-A", "MH-B")
+    (retired, issued) = simulate(
+      only: [],
+      () => tasks.all(
+        () => send_retirement(mill.locksmith, "MH-A", "MH-B"),
+        () => send_issue(mill.locksmith, id, "A-6", "Eve"),
+      ),
+    )
+
+    expect (retired.int_at("unreturned"), issued.status()) is (5, 201) | (4, 404)
+    expect mill.list("patterns").int_at("items.0.unreturned") == retired.int_at("unreturned")
+    expect waiting(mill) == ["Di", "Eve", "Hana", "Hana"].map(name => "{name} MH-B pending")
+  })
+}
+
+test "of two locksmiths who retire a pattern at once, one makes the requests" {
+  with_server(() => {
+    mill = before_rekeying()
+    locksmiths = [mill.locksmith, scenes.new_locksmith("liz")]
+    _ = put_order(mill.owner, "MH-A", "MH-B")
+    replies = simulate(only: [], () => {
+      tasks.map_index(2, at => send_retirement(locksmiths[at], "MH-A", "MH-B"))
+    })
+
+    expect replies.map(reply => reply.status()).sorted() == [200, 409]
+    expect waiting(mill).size == 3
+  })
+}
+
+test "whatever fails, a retirement is saved whole or not at all, and a retry finishes it" {
+  with_server(() => {
+    mill = before_rekeying()
+    _ = (mill.approved_request("Eve"), put_order(mill.owner, "MH-A", "MH-B"))
+    locksmith = mill.locksmith.with_header("idempotency-key", "once")
+    reply = simulate(() => send_retirement(locksmith, "MH-A", "MH-B"))
+
+    replaced = ["Di", "Eve", "Hana", "Hana"].map(name => "{name} MH-B pending")
+    if mill.list("patterns").contains("retired") {
+      expect waiting(mill) == replaced
+    } else {
+      expect reply.end is not :status(200) and waiting(mill) == ["Eve MH-A approved"]
+    }
+
+    expect send_retirement(locksmith, "MH-A", "MH-B").int_at("new_requests") == 4
+    expect waiting(mill) == replaced
   })
 }

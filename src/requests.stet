@@ -11,7 +11,7 @@ import ./paging { Page }
 import ./patterns
 import ./state { Approval, database, KeyRequest, Name, Stamp, State, VisibleName }
 
-const max_open_per_building = 10_000
+pub const max_open_per_building = 10_000
 
 pub fn add_routes(edit router: http.Router<Text>) {
   router.write("POST /requests", create)
@@ -92,14 +92,16 @@ pub fn add_request(
   building = registered.building
   access.permit_change(state, tx, building, :ask)
   patterns.refuse_if_retired(registered)
-  if state.requests.count_by(it => it.open, building) >= max_open_per_building {
-    fail error.conflict("This building has too many open requests.", code: "too_many_requests")
-  }
+  if state.requests.count_by(it => it.open, building) >= max_open_per_building { fail too_many() }
 
   asked = KeyRequest { building, pattern, holder, requested: accounts.stamp(tx) }
   id = tx.new_id()
   state.requests.insert(id, asked)
   (id, asked)
+}
+
+pub fn too_many() -> error.Error {
+  error.conflict("This building has too many open requests.", code: "too_many_requests")
 }
 
 fn show(caller: SignedIn<Text>, request: Request, id: Str) -> RequestResponse {

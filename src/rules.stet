@@ -71,6 +71,10 @@ pub State is saved_state.Stored {
       proved require if before.is_whole() { after.is_whole() }
     }
 
+    kept_pending =
+      tx.keeps_rule("a new request has no approval", requests_start_pending(before, after))
+    proved require kept_pending
+
     kept_approvals = tx.keeps_rule(
       "only a signatory approves, and in their own name",
       signatory_approves(before, after, tx),
@@ -248,6 +252,14 @@ fn requests_stay(before: State, after: State) -> Bool {
     (_, none) => true
     (none, some(added)) => after.patterns.get(added.pattern)?.building == added.building
     (some(earlier), some(later)) => later == KeyRequest { ..earlier, stage: later.stage }
+  })
+}
+
+// So no approval carries over to a replacement, even if the locksmith is a signatory too.
+fn requests_start_pending(before: State, after: State) -> Bool {
+  after.requests.all_changes(before.requests, (_, was, now) => {
+    (none, some(added)) = (was, now) else return true
+    added.stage is :pending
   })
 }
 

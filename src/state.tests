@@ -189,6 +189,12 @@ test "a request is for its building's pattern, and isn't altered" {
   })
 }
 
+test "a new request has no approval" {
+  approved = KeyRequest { ..request_at(approved_by("sam", "first")), requested: stamp("sam") }
+  expect broken_rule("sam", state => state.requests.put("new", approved))
+    == "a new request has no approval"
+}
+
 test "only a signatory approves, and in their own name" {
   (user, approver) = (each("olga", "sam", "lou"), each("olga", "sam", "lou"))
   appointment_id = each("first", "earlier")

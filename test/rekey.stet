@@ -1,0 +1,76 @@
+// Rekeying at the quota of open requests, which is too large for a scene.
+import exec
+import json { Json }
+import tasks
+import web
+import ./built { ensure, Made, sign_in, start, status_of }
+
+data Retired is Json { new_requests: Int }
+data Refusal is Json { error: Text }
+
+// Olga owns the building, and signs for it.
+data Site { id: Text, shop: web.Client, owner: web.Client }
+
+fn new_site(shop: web.Client, owner: web.Client, patterns: [Str]) -> Site {
+  id = shop.post_json<Made>("/buildings", `{"name":"Mill House","owner":"olga"}`).id
+  ensure(status_of(owner, "PUT", "/buildings/{id}/signatories/olga") == 204, "no signatory")
+  for code in patterns {
+    new_pattern = json.object().put("code", code).finish()
+    ensure(status_of(shop, "POST", "/buildings/{id}/patterns", new_pattern) == 201, "no pattern")
+    limit = status_of(owner, "PUT", "/patterns/{code}/limit", `{"limit":10000}`)
+    ensure(limit == 200, "no limit")
+  }
+
+  Site { id, shop, owner }
+}
+
+// Returns the request's id.
+fn Site.ask(self, pattern: Str, holder: Str) -> Text {
+  new_request = json.object().put("pattern", pattern).put("holder", holder).finish()
+  @owner.post_json<Made>("/requests", new_request).id
+}
+
+fn Site.issue(self, request: Str, serial: Str, holder: Str) {
+  key = json.object().put("serial", serial).put("holder", holder).finish()
+  ensure(status_of(@shop, "POST", "/requests/{request}/issue", key) == 201, "no key")
+}
+
+fn Site.order(self, pattern: Str, replacement: Str) {
+  order = json.object().put("code", replacement).finish()
+  ensure(status_of(@owner, "PUT", "/patterns/{pattern}/replacement", order) == 200, "no order")
+}
+
+// The number of new requests, or the refusal, as in "409 not_ordered".
+fn Site.retire(self, pattern: Str, replacement: Str) -> Text {
+  body = json.object().put("replacement", replacement).finish()
+  request = web.Request { method: "POST", body: :bytes("application/json", body) }
+  :response(reply) = @shop.send("/patterns/{pattern}/retire", request) else panic("no answer")
+  if reply.status == 200 { return "{json.decode<Retired>(reply.body).new_requests}" }
+  "{reply.status} {json.decode<Refusal>(reply.body).error}"
+}
+
+fn check_quota(mill: Site) {
+  for at, holder in ["Hana", "Hana", "Bo", "Cy", "Di"] {
+    id = mill.ask("MH-A", holder)
+    ensure(status_of(mill.owner, "POST", "/requests/{id}/approve") == 200, "no approval")
+    mill.issue(id, "A-{at + 1}", holder)
+  }
+
+  ensure(status_of(mill.owner, "POST", "/keys/A-3/lost") == 200, "no loss")
+  ensure(status_of(mill.shop, "POST", "/keys/A-4/returned") == 200, "no return")
+  ids = tasks.map_index(9_998, max_tasks: 64, _ => mill.ask("MH-B", "Zed"))
+  mill.order("MH-A", "MH-B")
+  ensure(mill.retire("MH-A", "MH-B") == "409 too_many_requests", "a retirement has no quota")
+  ensure(status_of(mill.owner, "DELETE", "/requests/{ids[0]}") == 204, "no withdrawal")
+  ensure(mill.retire("MH-A", "MH-B") == "3", "a retirement that fills the quota was refused")
+
+  mill.order("MH-B", "MH-C")
+  ensure(mill.retire("MH-B", "MH-C") == "10000", "withdrawn requests count against the quota")
+}
+
+fn main() {
+  server = start()
+  (shop, owner) = (sign_in("/login", "manager"), sign_in("/join", "olga"))
+  check_quota(new_site(shop, owner, ["MH-A", "MH-B", "MH-C"]))
+  ensure(exec.stop(server, :term, 10s) is :exited(0), "the server didn't stop cleanly")
+}
