@@ -22,7 +22,7 @@ fn create(caller: SignedIn<Text>, request: Request, id: Str, new: NewKey) -> Res
   serial = marking.in_field("serial", new.serial)
   database.write(request, caller, (state, tx) => {
     key = issue(edit state, tx, id, serial, new.holder)
-    Created(keys.response_for(serial, key)).respond()
+    Created(keys.response_for(state, serial, key)).respond()
   })
 }
 

@@ -28,9 +28,10 @@ pub data KeyResponse is Json {
   lost: Stamp?,
   returned: Stamp?,
   destroyed: Stamp?,
+  retired: Stamp?,
 }
 
-pub fn response_for(serial: Str, key: Key) -> KeyResponse {
+pub fn response_for(state: State, serial: Str, key: Key) -> KeyResponse {
   Key { building, pattern, holder, request, approved, issued, lost, returned, destroyed } = key
   KeyResponse {
     serial,
@@ -44,6 +45,7 @@ pub fn response_for(serial: Str, key: Key) -> KeyResponse {
     lost,
     returned,
     destroyed,
+    retired: state.retirement_of(key),
   }
 }
 
@@ -55,7 +57,7 @@ fn show(caller: SignedIn<Text>, request: Request, serial: Str) -> KeyResponse {
 pub fn view(state: State, caller: SignedIn<Text>, serial: Marking) -> KeyResponse {
   key = error.found(state.keys.get(serial))
   access.permit_read(state, caller, key.building)
-  response_for(serial, key)
+  response_for(state, serial, key)
 }
 
 pub table Event | action: access.Action {
@@ -88,7 +90,7 @@ fn record(caller: SignedIn<Text>, request: Request, serial: Str, event: Event) -
   marked = marking.in_path(serial)
   database.write(request, caller, (state, tx) => {
     key = add_event(edit state, tx, marked, event)
-    http.json_of(200, response_for(marked, key))
+    http.json_of(200, response_for(state, marked, key))
   })
 }
 

@@ -13,11 +13,13 @@ pub fn add_routes(edit router: http.Router<Text>) {
 
 pub data Search is http.Query {
   holder: Name? = none,
+  retired: Bool = false,
   from: Text = "",
   limit: PageSize = paging.usual_size,
 }
 
-// The keys that are still out, including lost ones, with each holder's together.
+// The keys that are still out, including lost ones, with each holder's together. It has either
+// those that open a door today, or those of retired patterns.
 fn list_holdings(
   caller: SignedIn<Text>,
   request: Request,
@@ -45,7 +47,10 @@ pub fn holdings_page(
     all.under(building)
   }
 
-  found = rows.page(search.from, search.limit, (serial, key) => keys.response_for(serial, key))
+  found = rows.page<KeyResponse>(search.from, search.limit, (serial, key) => {
+    is_retired = state.retirement_of(key) is not none
+    if is_retired == search.retired { keys.response_for(state, serial, key) } else { none }
+  })
 
   // The proof doesn't follow a range of this index, so the claim rests on this check.
   if found.items.any(item => item.building != building) {
@@ -77,5 +82,7 @@ pub fn history_page(
 
   access.permit_read(state, caller, building)
   rows = state.keys.all_with_key(it => it.building, building)
-  paging.of(rows.page(wanted.from, wanted.limit, (serial, key) => keys.response_for(serial, key)))
+  paging.of(
+    rows.page(wanted.from, wanted.limit, (serial, key) => keys.response_for(state, serial, key))
+  )
 }

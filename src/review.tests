@@ -1,5 +1,5 @@
 import unicode
-import server/scenarios { TestClient }
+import server/scenarios { kill, start, TestClient }
 import ./scenes { ask, new_site, put_limit, register_building, send_event, Site, with_server }
 import ./state { holder_key }
 
@@ -172,4 +172,61 @@ test "just three other characters are taken for an apostrophe, wherever they are
   }
 
   expect alike == [0x27, 0x2bc, 0x2018, 0x2019]
+}
+
+// ## After a rekeying
+
+test "a retired pattern's keys move to the retired list, and are otherwise as they were" {
+  with_server(() => {
+    mill = scenes.before_rekeying()
+    (holdings, out) = ("{mill.path()}/holdings?", "A-3 lost, A-5 held, A-1 held, A-2 held")
+    history = listed(mill.owner, "{mill.path()}/keys?")
+    expect listed(mill.owner, holdings) == out
+    expect listed(mill.owner, "{holdings}retired=true&") == ""
+    expect not mill.owner.get("/keys/A-1").contains("retired")
+
+    stamp = mill.rekey("MH-B").json_at("retired")
+    for _ in 0..2 {
+      for query in ["", "retired=false&", "holder=hana&"] {
+        expect listed(mill.owner, "{holdings}{query}") == ""
+      }
+
+      expect listed(mill.owner, "{holdings}retired=true&") == out
+      expect listed(mill.owner, "{holdings}retired=true&holder=hana&") == "A-1 held, A-2 held"
+      expect listed(mill.owner, "{mill.path()}/keys?") == history
+      expect mill.owner.get("/keys/A-1").json_at("retired") == stamp
+      expect mill.list("keys").json_at("items.3.retired") == stamp
+      expect mill.list("holdings?retired=true").json_at("items.0.retired") == stamp
+      kill()
+      start([])
+    }
+
+    for event in ["lost", "returned", "destroyed"] {
+      recorded = send_event(mill.locksmith, "A-1", event)
+      expect recorded.text_at("status") == event and recorded.json_at("retired") == stamp
+    }
+
+    expect listed(mill.owner, "{holdings}retired=true&holder=hana&") == "A-2 held"
+  })
+}
+
+test "each list's pages are full, though the other's keys lie between their own" {
+  with_server(() => {
+    mill = scenes.before_rekeying()
+    _ = (mill.rekey("MH-B"), put_limit(mill.owner, "MH-B", 9))
+    for at, holder in ["Al", "Cy", "Hana", "Zed"] {
+      expect Site { ..mill, pattern: "MH-B" }.issue("B-{at}", holder).status() == 201
+    }
+
+    holdings = "{mill.path()}/holdings?"
+    expect listed(mill.owner, holdings) == "B-0 held, B-1 held, B-2 held, B-3 held"
+    expect listed(mill.owner, "{holdings}holder=hana&") == "B-2 held"
+    expect listed(mill.owner, "{holdings}retired=true&") == "A-3 lost, A-5 held, A-1 held, A-2 held"
+    for retired in [true, false] {
+      page = mill.list("holdings?limit=4&retired={retired}")
+      expect page.int_at("items.size") == 4 and page.json_at("next") == "null"
+    }
+
+    expect mill.list("holdings?retired=maybe").status() == 400
+  })
 }

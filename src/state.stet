@@ -206,6 +206,12 @@ pub fn State.unreturned_count(self, pattern: Str) -> Int {
   @keys.count_by(it => it.unreturned, pattern)
 }
 
+// A key has no stamp of its own for this, so a retirement needn't rewrite any key's record.
+pub fn State.retirement_of(self, key: Key) -> Stamp? {
+  pattern = @patterns.get(key.pattern) else panic("a key keeps its pattern")
+  pattern.retired
+}
+
 // The request was approved during an appointment that has since ended.
 pub spec fn State.has_lapsed(self, request: KeyRequest) -> Bool {
   request.stage is :approved(approval)
