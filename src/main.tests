@@ -24,6 +24,8 @@ fn set_up_customer(name: Str) -> Customer {
   former = Site { ..site, pattern: "{name}-OLD" }
   _ = (site.add_pattern(former.pattern), put_limit(site.owner, former.pattern, 1))
   _ = (former.issue("{name}-3", "{name} Rekeyed"), former.rekey("{name}-NEXT"))
+  batch = List.filled_by(2, _ => ask(site.owner, site.pattern, "{name} Batch").text_at("id"))
+  _ = site.approve_together(site.signatory, batch)
   slip = register_building(site.locksmith, "{name} Slip", site.owner.name).text_at("id")
   _ = site.locksmith.delete("/buildings/{slip}")
   changed = send_password(sign_up("{name}-spare"), "{name}-spare password", "{name} new password")
@@ -47,7 +49,7 @@ fn set_up_customer(name: Str) -> Customer {
     ],
     refused: [
       (site.signatory, "PUT DELETE /buildings/:id/signatories/* /patterns/*"),
-      (site.owner, "POST /requests/:id/approve"),
+      (site.owner, "POST /requests/:id/approve /buildings/:id/approve"),
     ],
     leavers: [(spare, removal)],
   }

@@ -40,6 +40,7 @@ pub type Change =
   | retire(Marking, Marking)
   | ask(Marking, Name)
   | approve(Text)
+  | approve_together(building: Text, ids: List<Text>)
   | withdraw(Text)
   | issue(Text, Marking, Name)
   | record(Marking, Event)
@@ -117,6 +118,7 @@ fn send_change(edit state: State, edit tx: Tx, change: Change) {
       _ = rekeying.retire_pattern(edit state, edit tx, code, replacement)
     :ask(code, holder) => _ = requests.add_request(edit state, edit tx, code, holder)
     :approve(id) => _ = requests.add_approval(edit state, tx, id)
+    :approve_together(id, ids) => requests.add_approvals(edit state, tx, id, ids)
     :withdraw(id) => requests.remove_request(edit state, tx, id)
     :issue(id, serial, holder) => _ = issuing.issue(edit state, tx, id, serial, holder)
     :record(serial, event) => _ = keys.add_event(edit state, tx, serial, event)
@@ -126,6 +128,7 @@ fn send_change(edit state: State, edit tx: Tx, change: Change) {
 spec fn building_changed(state: State, change: Change) -> Text? {
   match change {
     :remove_building(id) | :appoint(id, _) | :remove(id, _) | :add_pattern(id, _) => id
+    :approve_together(id, _) => id
     :remove_pattern(code) | :set_limit(code, _) | :ask(code, _) =>
       state.patterns.row(code)?.building
     :order(code, _) | :cancel_order(code) | :retire(code, _) => state.patterns.row(code)?.building

@@ -286,7 +286,7 @@ test "a replacement is replaced in turn, and no approval carries over" {
   with_server(() => {
     mill = before_rekeying()
     _ = (mill.rekey("MH-B"), mill.add_pattern("MH-C"), mill.appoint("lou"))
-    first = mill.list("requests").text_at("items.0.id")
+    first = mill.open_ids()[0]
     expect scenes.send_approval(mill.locksmith, first).status() == 200
 
     expect Site { ..mill, pattern: "MH-B" }.rekey("MH-C").int_at("new_requests") == 3
@@ -344,4 +344,31 @@ test "whatever fails, a retirement is saved whole or not at all, and a retry fin
     expect send_retirement(locksmith, "MH-A", "MH-B").int_at("new_requests") == 4
     expect waiting(mill) == replaced
   })
+}
+
+test "each replacement key needs an approval, room under the limit and a new serial number" {
+  with_server(() => {
+    mill = before_rekeying()
+    _ = mill.rekey("MH-B")
+    ids = mill.open_ids()
+    expect refusal(send_issue(mill.locksmith, ids[2], "B-3", "Di")) == "409 not_approved"
+    expect mill.approve_together(mill.signatory, ids).status() == 204
+    expect refusal(send_issue(mill.locksmith, ids[2], "B-3", "Di")) == "409 limit_reached"
+    _ = put_limit(mill.owner, "MH-B", 3)
+    expect refusal(send_issue(mill.locksmith, ids[2], "A-3", "Di")) == "409 serial_taken"
+    for at, holder in ["Hana", "Hana", "Di"] {
+      expect send_issue(mill.locksmith, ids[at], "B-{at + 1}", holder).status() == 201
+    }
+
+    expect serials(mill.list("holdings")) == ["B-3", "B-1", "B-2"]
+    expect send_event(mill.locksmith, "A-3", "returned").status() == 200
+    expect serials(mill.list("holdings?retired=true")) == ["A-5", "A-1", "A-2"]
+    for at in 0..2 {
+      expect mill.list("patterns").int_at("items.{at}.unreturned") == 3
+    }
+  })
+}
+
+fn serials(page: scenarios.Reply) -> List<Text> {
+  List.filled_by(page.int_at("items.size"), at => page.text_at("items.{at}.serial"))
 }

@@ -18,6 +18,7 @@ pub fn add_routes(edit router: http.Router<Text>) {
   router.read("GET /requests/:id", show)
   router.read("GET /buildings/:id/requests", list_open)
   router.write("POST /requests/:id/approve", approve)
+  router.write("POST /buildings/:id/approve", approve_together)
   router.write("DELETE /requests/:id", withdraw)
 }
 
@@ -173,6 +174,28 @@ spec fn awaits_approval(state: State, user_id: Str, id: Str) -> Bool {
     and state.buildings.row(asked.building) is not none
     and state.signatories.row((asked.building, user_id)) is not none
     and (asked.stage is :pending or state.has_lapsed(asked))
+}
+
+pub type RequestIds = List<Text> where is_batch(it), "must be 1 to 200 different ids"
+
+fn is_batch(ids: [Text]) -> Bool { 1 <= ids.size <= 200 and Set.of(ids).size == ids.size }
+
+data Batch is Json { requests: RequestIds }
+
+fn approve_together(caller: SignedIn<Text>, request: Request, id: Str, batch: Batch) -> Response {
+  database.write(request, caller, (state, tx) => {
+    add_approvals(edit state, tx, id, batch.requests)
+    http.empty(204)
+  })
+}
+
+// The first refusal fails the change, so the store saves none of the approvals before it.
+pub fn add_approvals(edit state: State, tx: Tx, building: Str, ids: [Text]) {
+  access.permit_change(state, tx, building, :approve)
+  for id in ids {
+    if state.requests.get(id)?.building != building { fail error.not_found() }
+    _ = add_approval(edit state, tx, id)
+  }
 }
 
 // This is also how a signatory declines a request, or takes an approval back.

@@ -125,6 +125,16 @@ pub fn send_approval(by: TestClient, request: Str) -> Reply {
   by.post("/requests/{request}/approve", "")
 }
 
+pub fn Site.approve_together(self, by: TestClient, requests: List<Text>) -> Reply {
+  by.post("{@path()}/approve", json.object().put("requests", requests).finish())
+}
+
+// The ids on the first page of open requests, oldest first.
+pub fn Site.open_ids(self) -> List<Text> {
+  page = @list("requests")
+  List.filled_by(page.int_at("items.size"), at => page.text_at("items.{at}.id"))
+}
+
 // Returns its id.
 pub fn Site.approved_request(self, holder: Str) -> Text {
   id = ask(@owner, @pattern, holder).text_at("id")
