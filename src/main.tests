@@ -24,13 +24,13 @@ fn set_up_customer(name: Str) -> Customer {
   former = Site { ..site, pattern: "{name}-OLD" }
   _ = (site.add_pattern(former.pattern), put_limit(site.owner, former.pattern, 1))
   _ = (former.issue("{name}-3", "{name} Rekeyed"), former.rekey("{name}-NEXT"))
-  batch = List.filled_by(2, _ => ask(site.owner, site.pattern, "{name} Batch").text_at("id"))
-  _ = site.approve_together(site.signatory, batch)
   slip = register_building(site.locksmith, "{name} Slip", site.owner.name).text_at("id")
   _ = site.locksmith.delete("/buildings/{slip}")
   changed = send_password(sign_up("{name}-spare"), "{name}-spare password", "{name} new password")
   spare = as_user("{name}-spare").with_login(changed)
   _ = site.appoint(spare.name)
+  batch = List.filled_by(2, _ => ask(site.owner, site.pattern, "{name} Batch").text_at("id"))
+  _ = site.approve_together(site.signatory, batch)
   removal = site.owner.new_request("DELETE", "{site.path()}/signatories/{spare.name}", "")
   Customer {
     people: [site.owner, site.signatory],

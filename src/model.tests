@@ -2,7 +2,8 @@
 // every answer. The model calls none of the server's code.
 import server/scenarios { kill, start }
 import ./scenes {
-  ask, new_site, put_limit, refusal, send_approval, send_event, send_issue, sign_up, with_server,
+  ask, delete_order, new_site, put_limit, put_order, refusal, send_approval, send_event, send_issue,
+  send_retirement, sign_up, Site, with_server,
 }
 
 type Signer = sue | tom
@@ -12,7 +13,8 @@ type Serial = Int where 0 <= it <= 3
 type Limit = Int where 0 <= it <= 2
 
 // `order` makes a request, and tries to approve and issue it. `approve` and `issue` try again with
-// the oldest request that has no key, and `withdraw` gives that up.
+// the oldest request that has no key, and `withdraw` gives that up. `approve_all` tries every
+// request that has no key. `replace` orders the other pattern as this one's replacement.
 type Step =
   | order(Code, Signer, Serial)
   | approve(Signer)
@@ -24,17 +26,37 @@ type Step =
   | set_limit(Code, Limit)
   | add_pattern(Code)
   | remove_pattern(Code)
+  | replace(Code)
+  | cancel(Code)
+  | retire(Code)
+  | approve_all(Signer)
   | crash
 
 type Steps = List<Step> where it.size <= 60
 
-data Waiting { id: Text, code: Code, approver: Signer? = none, has_lapsed: Bool = false }
-data Issued { code: Code, status: Text = "held" }
+fn Code.other(self) -> Code {
+  if self is :front { :back } else { :front }
+}
+
+// The names differ only in case, so they're two holders to a retirement.
+const holders: List<Text> = ["Hana", "hana"]
+
+data Waiting {
+  id: Text,
+  code: Code,
+  holder: Text,
+  approver: Signer? = none,
+  has_lapsed: Bool = false,
+}
+
+data Issued { code: Code, holder: Text, status: Text = "held" }
 
 data Model {
   signers: List<Signer> = [:sue, :tom],
   // It has just the patterns that are registered.
   limits: Map<Code, Int> = Map.of_pairs([(Code.front, 1), (Code.back, 2)]),
+  ordered: Set<Code> = Set(),
+  retired: Set<Code> = Set(),
   waiting: List<Waiting> = [],
   keys: Map<Int, Issued> = Map(),
 }
@@ -53,12 +75,12 @@ fn Model.approve(edit self, at: Int, signer: Signer) -> Text {
 }
 
 fn Model.issue(edit self, at: Int, serial: Serial) -> Text {
-  Waiting { code, approver, has_lapsed, .. } = @waiting[at]
+  Waiting { code, holder, approver, has_lapsed, .. } = @waiting[at]
   if approver is none { return "409 not_approved" }
   if has_lapsed { return "409 approval_lapsed" }
   if @keys.has(serial) { return "409 serial_taken" }
   if @limits.get(code) is some(limit) and @out(code) >= limit { return "409 limit_reached" }
-  @keys[serial] = Issued { code }
+  @keys[serial] = Issued { code, holder }
   _ = @waiting.remove(at)
   "ok"
 }
@@ -98,7 +120,75 @@ fn Model.remove_pattern(edit self, code: Code) -> Text {
     return "409 pattern_in_use"
   }
 
-  _ = @limits.swap_remove(code)
+  if @retired.has(code) or @ordered.has(code.other()) { return "409 pattern_in_use" }
+
+  _ = (@limits.swap_remove(code), @ordered.swap_remove(code))
+  "ok"
+}
+
+fn Model.replace(edit self, code: Code) -> Text {
+  if @limits.size < 2 { return "404 not_found" }
+  if not @retired.is_empty() { return "409 pattern_retired" }
+  _ = @ordered.add(code)
+  "ok"
+}
+
+fn Model.cancel(edit self, code: Code) -> Text {
+  if @closed(code) is some(reason) { return reason }
+  _ = @ordered.swap_remove(code)
+  "ok"
+}
+
+// Why the pattern can't be asked for or changed.
+fn Model.closed(self, code: Code) -> Text? {
+  if not @limits.has(code) { return "404 not_found" }
+  if @retired.has(code) { "409 pattern_retired" } else { none }
+}
+
+fn Model.due(self, code: Code, holder: Str) -> Int {
+  @keys.count((_, key) => key.code == code and key.holder == holder and key.status == "held")
+    + @waiting.count(request => request.code == code and request.holder == holder)
+}
+
+// The new requests have no ids yet.
+fn Model.retire(edit self, code: Code) -> Text {
+  if not @limits.has(code) { return "404 not_found" }
+  if not @ordered.has(code) { return "409 not_ordered" }
+  if not @retired.is_empty() { return "409 pattern_retired" }
+  for holder in holders {
+    for _ in 0..max(@due(code, holder) - @due(code.other(), holder), 0) {
+      @waiting.push(Waiting { id: "", code: code.other(), holder })
+    }
+  }
+
+  @waiting.retain(request => request.code != code)
+  _ = @retired.add(code)
+  "ok"
+}
+
+// Gives each new request the id of one that the server made for its holder.
+fn Model.take_ids(edit self, site: Site) {
+  for id in site.open_ids() {
+    if @waiting.any(request => request.id == id) { continue }
+    holder = site.owner.get("/requests/{id}").text_at("holder")
+    at = @waiting.find_where(request => request.id == "" and request.holder == holder)
+      else panic("the server made a request that the model didn't")
+    @waiting[at].id = id
+  }
+
+  expect @waiting.all(request => request.id != "")
+}
+
+fn Model.approve_all(edit self, signer: Signer) -> Text {
+  earlier = copy @waiting
+  for at in 0..earlier.size {
+    answer = @approve(at, signer)
+    if answer != "ok" {
+      @waiting = earlier
+      return answer
+    }
+  }
+
   "ok"
 }
 
@@ -117,21 +207,22 @@ fn compare(steps: [Step]) {
 
   for step in steps {
     match step {
-      :order(code, _, _) if not model.limits.has(code) => {
-        expect outcome(ask(mill.owner, code.name, "Hana")) == "404 not_found"
+      :order(code, _, _) if model.closed(code) is some(reason) => {
+        expect outcome(ask(mill.owner, code.name, "Hana")) == reason
       }
       :order(code, signer, serial) => {
-        (id, at) = (ask(mill.owner, code.name, "Hana").text_at("id"), model.waiting.size)
-        model.waiting.push(Waiting { id, code })
+        holder = holders[serial % 2]
+        (id, at) = (ask(mill.owner, code.name, holder).text_at("id"), model.waiting.size)
+        model.waiting.push(Waiting { id, code, holder })
         expect outcome(send_approval(signers[Int(signer)], id)) == model.approve(at, signer)
-        expect outcome(send_issue(mill.locksmith, id, "{serial}", "Hana"))
+        expect outcome(send_issue(mill.locksmith, id, "{serial}", holder))
           == model.issue(at, serial)
       }
       :approve(signer) => if model.waiting.first()?.id is some(id) {
         expect outcome(send_approval(signers[Int(signer)], id)) == model.approve(0, signer)
       }
-      :issue(serial) => if model.waiting.first()?.id is some(id) {
-        expect outcome(send_issue(mill.locksmith, id, "{serial}", "Hana")) == model.issue(0, serial)
+      :issue(serial) => if model.waiting.first() is some(Waiting { id, holder, .. }) {
+        expect outcome(send_issue(mill.locksmith, id, "{serial}", holder)) == model.issue(0, serial)
       }
       :withdraw => if not model.waiting.is_empty() {
         expect mill.owner.delete("/requests/{model.waiting.remove(0).id}").status() == 204
@@ -147,8 +238,8 @@ fn compare(steps: [Step]) {
       :remove(signer) => {
         expect outcome(mill.remove(signer.name)) == model.remove(signer)
       }
-      :set_limit(code, limit) if not model.limits.has(code) => {
-        expect outcome(put_limit(mill.owner, code.name, limit)) == "404 not_found"
+      :set_limit(code, limit) if model.closed(code) is some(reason) => {
+        expect outcome(put_limit(mill.owner, code.name, limit)) == reason
       }
       :set_limit(code, limit) => {
         expect put_limit(mill.owner, code.name, limit).int_at("unreturned") == model.out(code)
@@ -160,14 +251,33 @@ fn compare(steps: [Step]) {
       :remove_pattern(code) => {
         expect outcome(mill.locksmith.delete("/patterns/{code.name}")) == model.remove_pattern(code)
       }
+      :replace(code) => {
+        expect outcome(put_order(mill.owner, code.name, code.other().name)) == model.replace(code)
+      }
+      :cancel(code) => {
+        expect outcome(delete_order(mill.owner, code.name)) == model.cancel(code)
+      }
+      :retire(code) => {
+        expect outcome(send_retirement(mill.locksmith, code.name, code.other().name))
+          == model.retire(code)
+        model.take_ids(mill)
+      }
+      :approve_all(signer) => if not model.waiting.is_empty() {
+        ids = model.waiting.map(request => copy request.id)
+        expect outcome(mill.approve_together(signers[Int(signer)], ids))
+          == model.approve_all(signer)
+      }
       :crash => {
         kill()
         start([])
       }
     }
 
-    holdings = mill.owner.get("{mill.path()}/holdings")
-    expect holdings.int_at("items.size") == model.out(:front) + model.out(:back)
+    for is_retired in [false, true] {
+      codes = Code.all.filter(code => model.retired.has(code) == is_retired)
+      expect mill.list("holdings?retired={is_retired}").int_at("items.size")
+        == codes.sum(code => model.out(code))
+    }
   }
 
   for serial, key in model.keys {
@@ -225,5 +335,35 @@ test "the server agrees after any two steps before a pattern is removed and regi
     :remove_pattern(:front),
     :add_pattern(:front),
     :order(:front, :tom, 1),
+  ]))
+}
+
+test "the server agrees after any two steps between an order and its retirement" with scenarios {
+  set_time_limit(120s)
+  choices: List<Step> = [
+    :order(:front, :tom, 2),
+    :order(:back, :sue, 1),
+    :order(:back, :sue, 2),
+    :record(0, :lost),
+    :record(2, :lost),
+    :remove(:tom),
+    :cancel(:front),
+    :replace(:back),
+    :retire(:back),
+  ]
+
+  (first, second) = (each(choices), each(choices))
+  with_server(() => compare([
+    :order(:front, :sue, 0),
+    :order(:front, :tom, 1),
+    :replace(:front),
+    first,
+    second,
+    :retire(:front),
+    :issue(3),
+    :approve_all(:sue),
+    :issue(3),
+    :order(:front, :sue, 2),
+    :remove_pattern(:back),
   ]))
 }

@@ -76,6 +76,15 @@ test "outsiders can't tell that a pattern was added, a limit set or a request wi
   })
 }
 
+test "outsiders can't tell that a pattern was retired, or its replacements approved" {
+  set_time_limit(5m)
+  expect_hidden(setting => {
+    mill = setting.mill
+    expect mill.add_pattern("BACK").status() == 201 and mill.rekey("BACK").status() == 200
+    mill.approve_together(mill.signatory, mill.open_ids())
+  })
+}
+
 test "someone who has lost their part can't have an old reply sent again" {
   with_server(() => {
     mill = new_site("mill")

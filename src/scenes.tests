@@ -131,7 +131,7 @@ pub fn Site.approve_together(self, by: TestClient, requests: List<Text>) -> Repl
 
 // The ids on the first page of open requests, oldest first.
 pub fn Site.open_ids(self) -> List<Text> {
-  page = @list("requests")
+  page = @list("requests?limit=200")
   List.filled_by(page.int_at("items.size"), at => page.text_at("items.{at}.id"))
 }
 
