@@ -16,7 +16,12 @@ import ./state { database, KeyRequest, Name, Pattern, State }
 pub fn add_routes(edit router: http.Router<Text>) {
   router.write("PUT /patterns/:code/replacement", order)
   router.write("DELETE /patterns/:code/replacement", cancel)
-  router.write("POST /patterns/:code/retire", retire)
+
+  // One change counts every key of two patterns and may rewrite 10,000 requests, which can take
+  // more than a request's usual second and 256 MiB.
+  router.with(http.Options { cpu: 20s, memory: 1 << 30 }, group => {
+    group.write("POST /patterns/:code/retire", retire)
+  })
 }
 
 // ## The owner's order

@@ -7,6 +7,8 @@ import ./built { ensure, Made, sign_in, start, status_of }
 
 data Retired is Json { new_requests: Int }
 data Refusal is Json { error: Text }
+data Listed is Json { id: Text?, holder: Text }
+data Page is Json { items: List<Listed>, next: Text? }
 
 // Olga owns the building, and signs for it.
 data Site { id: Text, shop: web.Client, owner: web.Client }
@@ -28,6 +30,23 @@ fn new_site(shop: web.Client, owner: web.Client, patterns: [Str]) -> Site {
 fn Site.ask(self, pattern: Str, holder: Str) -> Text {
   new_request = json.object().put("pattern", pattern).put("holder", holder).finish()
   @owner.post_json<Made>("/requests", new_request).id
+}
+
+fn Site.approve_together(self, ids: [Text]) {
+  for batch in ids.chunks(200) {
+    body = json.object().put("requests", copy batch).finish()
+    ensure(status_of(@owner, "POST", "/buildings/{@id}/approve", body) == 204, "no approvals")
+  }
+}
+
+// Every page of the building's "requests" or "holdings".
+fn Site.list(self, name: Str, retired: Bool = false) -> List<Listed> {
+  var items = List<Listed>(), from = ""
+  loop {
+    page = @owner.get_json<Page>("/buildings/{@id}/{name}?retired={retired}&limit=200&from={from}")
+    items.extend(page.items)
+    from = page.next else return items
+  }
 }
 
 fn Site.issue(self, request: Str, serial: Str, holder: Str) {
@@ -68,9 +87,38 @@ fn check_quota(mill: Site) {
   ensure(mill.retire("MH-B", "MH-C") == "10000", "withdrawn requests count against the quota")
 }
 
+fn holders_in(items: [Listed]) -> List<Text> { items.map(item => copy item.holder).sorted() }
+
+// 10,000 holders with the longest names go from A to B while they wait for keys, and from B to C
+// once they have them.
+fn check_largest(tower: Site) {
+  holders = List.filled_by(10_000, at => "𠮷".repeat(196) + at.zero_pad(4))
+  asked = tasks.map_index(holders.size, max_tasks: 64, at => tower.ask("A", holders[at]))
+  tower.approve_together(asked)
+  tower.order("A", "B")
+  ensure(tower.retire("A", "B") == "10000", "the most requests weren't all replaced")
+
+  waiting = tower.list("requests")
+  ids = waiting.filter_map(request => copy request.id)
+  tower.approve_together(ids)
+  _ = tasks.map_index(ids.size, max_tasks: 64, at => {
+    tower.issue(ids[at], at.zero_pad(64), waiting[at].holder)
+  })
+
+  ensure(holders_in(tower.list("holdings")) == holders, "a holder got no key")
+  ensure(tower.list("holdings", retired: true).is_empty(), "a working key is listed as retired")
+
+  tower.order("B", "C")
+  ensure(tower.retire("B", "C") == "10000", "the most keys weren't all replaced")
+  ensure(holders_in(tower.list("requests")) == holders, "a holder got no request")
+  ensure(holders_in(tower.list("holdings", retired: true)) == holders, "a retired key isn't listed")
+  ensure(tower.list("holdings").is_empty(), "a retired key is listed as working")
+}
+
 fn main() {
   server = start()
   (shop, owner) = (sign_in("/login", "manager"), sign_in("/join", "olga"))
   check_quota(new_site(shop, owner, ["MH-A", "MH-B", "MH-C"]))
+  check_largest(new_site(shop, owner, ["A", "B", "C"]))
   ensure(exec.stop(server, :term, 10s) is :exited(0), "the server didn't stop cleanly")
 }
