@@ -54,7 +54,6 @@ pub fn issue(edit state: State, tx: Tx, request_id: Str, serial: Marking, holder
   }
 
   pattern = state.patterns.get(asked.pattern) else panic("a request keeps its pattern")
-  if pattern.retired is not none { panic("a retired pattern has no open request") }
   if state.unreturned_count(asked.pattern) >= pattern.limit {
     fail error.conflict("This pattern has reached its copy limit.", code: "limit_reached")
   }

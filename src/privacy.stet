@@ -105,6 +105,15 @@ spec fn building_read(state: State, wanted: Read) -> Text? {
 }
 
 fn send_change(edit state: State, edit tx: Tx, change: Change) {
+  claim if not is_insider(
+    old state,
+    (old tx).user_id,
+    (old tx).role,
+    building_changed(old state, change),
+  ) {
+    fails error.Error(refusal) and identical(refusal, error.not_found())
+  }
+
   match change {
     :remove_building(id) => buildings.remove_building(edit state, edit tx, id)
     :appoint(id, name) => signatories.begin_appointment(edit state, edit tx, id, name)

@@ -103,6 +103,10 @@ pub fn retire_pattern(
 
   patterns.refuse_if_retired(pattern)
   successor = state.patterns.get(replacement) else panic("a replacement isn't removed")
+  if replacement == code or successor.building != building {
+    panic("an order names another of the building's patterns")
+  }
+
   patterns.refuse_if_retired(successor)
 
   withdrawn = open_requests(state, code)
@@ -111,10 +115,28 @@ pub fn retire_pattern(
   if left_open + holders.size > requests.max_open_per_building { fail requests.too_many() }
 
   stamp = accounts.stamp(tx)
-  for id in withdrawn { state.requests.remove(id) }
   for holder in holders {
+    invariant every id: Text {
+      state.requests.row(id) == (old state).requests.row(id)
+        or ((old state).requests.row(id) is none
+          and state.requests.row(id) is some(added)
+          and added.building == building
+          and added.pattern == replacement)
+    }
+
     asked = KeyRequest { building, pattern: replacement, holder, requested: stamp }
     state.requests.insert(tx.new_id(), asked)
+  }
+
+  // These go last, so that the proofs can tell that no new request took a withdrawn one's id.
+  spec with_both = state.requests
+  for done, id in withdrawn {
+    invariant every other: Text {
+      state.requests.row(other)
+        == if withdrawn[..done].has(other) { none } else { with_both.row(other) }
+    }
+
+    state.requests.remove(id)
   }
 
   pattern.retired = stamp
@@ -123,6 +145,12 @@ pub fn retire_pattern(
 }
 
 fn open_requests(state: State, code: Marking) -> List<Text> {
+  claim every id in result {
+    state.requests.row(id) is some(asked)
+      and asked.pattern == code
+      and asked.stage is not :issued(_)
+  }
+
   rows = state.requests.all_with_key(it => it.pattern, code)
   rows.filter_map(row => if row.value().stage is :issued(_) { none } else { some(row.key()) })
 }

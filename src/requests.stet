@@ -156,6 +156,12 @@ pub fn add_approval(edit state: State, tx: Tx, id: Str) -> KeyRequest {
       and state.requests.differs_only_at((old state).requests, id)
   }
 
+  claim if succeeds {
+    (old state).requests.row(id) is some(earlier)
+      and result == KeyRequest { ..earlier, stage: result.stage }
+      and state.patterns.row(result.pattern)?.retired is none
+  }
+
   var asked = open_request(state, tx, id, :approve)
   if asked.stage is :approved(earlier) and stands(state, asked.building, earlier) {
     fail error.conflict("This request is already approved.", code: "already_approved")
@@ -191,10 +197,38 @@ fn approve_together(caller: SignedIn<Text>, request: Request, id: Str, batch: Ba
 
 // The first refusal fails the change, so the store saves none of the approvals before it.
 pub fn add_approvals(edit state: State, tx: Tx, building: Str, ids: [Text]) {
+  claim if succeeds { approves_just(old state, state, tx.user_id, building, ids) }
+
   access.permit_change(state, tx, building, :approve)
-  for id in ids {
+  for done, id in ids {
+    invariant approves_just(old state, state, tx.user_id, building, ids[..done])
+
     if state.requests.get(id)?.building != building { fail error.not_found() }
     _ = add_approval(edit state, tx, id)
+  }
+}
+
+// Each of those requests is the building's and has gained the user's approval. No other has
+// changed.
+spec fn approves_just(
+  before: State,
+  after: State,
+  user_id: Str,
+  building: Str,
+  ids: [Text],
+) -> Bool {
+  every id: Text {
+    if ids.has(id) {
+      before.requests.row(id) is some(earlier)
+        and earlier.building == building
+        and after.requests.row(id) is some(later)
+        and later == KeyRequest { ..earlier, stage: later.stage }
+        and later.stage is :approved(approval)
+        and approval.given.by.id == user_id
+        and not after.has_lapsed(later)
+    } else {
+      after.requests.row(id) == before.requests.row(id)
+    }
   }
 }
 
@@ -225,6 +259,10 @@ pub fn open_request(state: State, tx: Tx, id: Str, action: access.Action) -> Key
   access.permit_change(state, tx, asked.building, action)
   if asked.stage is :issued(_) {
     fail error.conflict("This request's key has been issued.", code: "already_issued")
+  }
+
+  if state.patterns.get(asked.pattern)?.retired is not none {
+    panic("a retired pattern has no open request")
   }
 
   asked

@@ -82,7 +82,10 @@ pub fn history_page(
 
   access.permit_read(state, caller, building)
   rows = state.keys.all_with_key(it => it.building, building)
-  paging.of(
-    rows.page(wanted.from, wanted.limit, (serial, key) => keys.response_for(state, serial, key))
-  )
+
+  // Each key's pattern is looked up once the page is made, since the proof can't follow a lookup
+  // that may panic inside it.
+  found = rows.page(wanted.from, wanted.limit, (serial, key) => (serial, key))
+  items = found.items.map(((serial, key)) => keys.response_for(state, serial, key))
+  Page { items, next: found.next }
 }
