@@ -11,7 +11,7 @@ import ./accounts
 import ./marking { Marking }
 import ./patterns { PatternResponse }
 import ./requests
-import ./state { database, KeyRequest, Name, Pattern, State }
+import ./state { database, KeyRequest, locksmith_role, Name, Pattern, State }
 
 pub fn add_routes(edit router: http.Router<Text>) {
   router.write("PUT /patterns/:code/replacement", order)
@@ -38,6 +38,19 @@ fn order(caller: SignedIn<Text>, request: Request, code: Str, new: NewOrder) -> 
 
 // This takes the place of any earlier order.
 pub fn place_order(edit state: State, tx: Tx, code: Marking, replacement: Marking) -> Pattern {
+  claim succeeds
+    == (may_reorder(old state, tx.user_id, code)
+      and replacement != code
+      and (old state).patterns.row(replacement) is some(named)
+      and (old state).patterns.row(code)?.building == named.building
+      and named.retired is none)
+  claim if succeeds {
+    (old state).patterns.row(code) is some(earlier)
+      and result == Pattern { ..earlier, replacement }
+      and state.patterns.row(code) == result
+      and state.patterns.differs_only_at((old state).patterns, code)
+  }
+
   var pattern = error.found(state.patterns.get(code))
   access.permit_change(state, tx, pattern.building, :order_replacement)
   if replacement == code { fail error.bad_request("A pattern can't replace itself.") }
@@ -62,12 +75,27 @@ fn cancel(caller: SignedIn<Text>, request: Request, code: Str) -> Response {
 
 // A full store mustn't leave an order standing, since a locksmith could still carry it out.
 pub fn cancel_order(edit state: State, edit tx: Tx, code: Marking) {
+  claim succeeds == may_reorder(old state, (old tx).user_id, code)
+  claim if succeeds {
+    (old state).patterns.row(code) is some(earlier)
+      and state.patterns.row(code) == Pattern { ..earlier, replacement: none }
+      and state.patterns.differs_only_at((old state).patterns, code)
+  }
+
+  claim if succeeds { Tx.allow_when_full called }
+
   var pattern = error.found(state.patterns.get(code))
   access.permit_change(state, tx, pattern.building, :order_replacement)
   patterns.refuse_if_retired(pattern)
   pattern.replacement = none
   state.patterns.put(code, pattern)
   tx.allow_when_full()
+}
+
+spec fn may_reorder(state: State, user_id: Str, code: Marking) -> Bool {
+  state.patterns.row(code) is some(pattern)
+    and access.owns(state, user_id, pattern.building)
+    and pattern.retired is none
 }
 
 // ## Retiring a pattern
@@ -94,6 +122,33 @@ pub fn retire_pattern(
   code: Marking,
   replacement: Marking,
 ) -> (Pattern, Int) {
+  claim if is_due(old state, (old tx).role, code, replacement) {
+    succeeds or (fails error.Error(refusal) and identical(refusal, requests.too_many()))
+  }
+
+  claim if succeeds {
+    (old state).patterns.row(code) is some(earlier)
+      and earlier.replacement == replacement
+      and result.0.retired is not none
+      and result.0 == Pattern { ..earlier, retired: result.0.retired }
+      and state.patterns.row(code) == result.0
+      and state.patterns.differs_only_at((old state).patterns, code)
+  }
+
+  // Nobody is left waiting for a key that would open nothing.
+  claim if succeeds {
+    every id: Text { not is_open_for(state.requests.row(id), code) }
+  }
+
+  // And nobody loses any other request, or its approval.
+  claim if succeeds {
+    every id: Text {
+      if (old state).requests.row(id) is some(asked) and not is_open_for(asked, code) {
+        state.requests.row(id) == asked
+      }
+    }
+  }
+
   var pattern = error.found(state.patterns.get(code))
   building = pattern.building
   access.permit_change(state, tx, building, :retire)
@@ -144,15 +199,31 @@ pub fn retire_pattern(
   (pattern, holders.size)
 }
 
+spec fn is_due(state: State, role: Int, code: Marking, replacement: Marking) -> Bool {
+  role >= locksmith_role
+    and state.patterns.row(code) is some(pattern)
+    and state.buildings.row(pattern.building) is not none
+    and pattern.replacement == replacement
+    and pattern.retired is none
+    and state.patterns.row(replacement)?.retired is none
+}
+
 fn open_requests(state: State, code: Marking) -> List<Text> {
-  claim every id in result {
-    state.requests.row(id) is some(asked)
-      and asked.pattern == code
-      and asked.stage is not :issued(_)
+  claim every id in result { is_open_for(state.requests.row(id), code) }
+  claim every id: Text {
+    if is_open_for(state.requests.row(id), code) { result.has(id) }
   }
 
-  rows = state.requests.all_with_key(it => it.pattern, code)
-  rows.filter_map(row => if row.value().stage is :issued(_) { none } else { some(row.key()) })
+  ids = state.requests.all_with_key(it => it.pattern, code).keys()
+  prove every id: Text {
+    if state.requests.row(id)?.pattern == code { ids.has(id) }
+  }
+
+  ids.filter(id => state.requests.get(id)?.stage is not some(:issued(_)))
+}
+
+spec fn is_open_for(request: KeyRequest?, code: Marking) -> Bool {
+  request is some(asked) and asked.pattern == code and asked.stage is :pending | :approved(_)
 }
 
 // A name for each of the pattern's held keys, and for each of its open requests.
@@ -171,9 +242,25 @@ fn holders_of(state: State, code: Marking) -> List<Name> {
 
 // What's left of `wanted` once each name in `covered` has cancelled one that's exactly the same.
 fn unmatched(wanted: [Name], covered: [Name]) -> List<Name> {
+  claim every name: Text {
+    times_in(result, name) == max(times_in(wanted, name) - times_in(covered, name), 0)
+  }
+
   var spare = Map<Text, Int>(), left = List<Name>()
-  for name in covered { spare.increment(name) }
-  for name in wanted {
+  for done, name in covered {
+    invariant every other: Text {
+      (spare.get(other) else 0) == times_in(covered[..done], other)
+    }
+
+    spare.increment(name)
+  }
+
+  for done, name in wanted {
+    invariant every other: Text {
+      short = times_in(wanted[..done], other) - times_in(covered, other)
+      times_in(left, other) == max(short, 0) and (spare.get(other) else 0) == max(-short, 0)
+    }
+
     if spare.get(name) is some(count) and count > 0 {
       spare[name] = count - 1
     } else {
@@ -183,5 +270,7 @@ fn unmatched(wanted: [Name], covered: [Name]) -> List<Name> {
 
   left
 }
+
+spec fn times_in(names: [Name], name: Str) -> Int { names.count(each => each == name) }
 
 expect unmatched(["Hana", "di", "Hana", "Di"], ["Di", "Di", "Hana", "Bo"]) == ["di", "Hana"]

@@ -197,6 +197,16 @@ fn approve_together(caller: SignedIn<Text>, request: Request, id: Str, batch: Ba
 
 // The first refusal fails the change, so the store saves none of the approvals before it.
 pub fn add_approvals(edit state: State, tx: Tx, building: Str, ids: [Text]) {
+  claim if access.has_part(old state, tx.user_id, tx.role, building)
+      and (old state).signatories.row((building, tx.user_id)) is not none
+      and (every at, id in ids {
+        (old state).requests.row(id)?.building == building
+          and awaits_approval(old state, tx.user_id, id)
+          and not ids[..at].has(id)
+      }) {
+    succeeds
+  }
+
   claim if succeeds { approves_just(old state, state, tx.user_id, building, ids) }
 
   access.permit_change(state, tx, building, :approve)

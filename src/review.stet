@@ -1,10 +1,12 @@
 // How an owner reviews who holds what.
 import server/http { Request, SignedIn }
+import server/store
 import server/verbs { Verbs }
 import ./access
 import ./keys { KeyResponse }
+import ./marking { Marking }
 import ./paging { Page, PageSize }
-import ./state { database, holder_key, Name, State }
+import ./state { database, holder_key, Key, Name, State }
 
 pub fn add_routes(edit router: http.Router<Text>) {
   router.read("GET /buildings/:id/holdings", list_holdings)
@@ -39,6 +41,13 @@ pub fn holdings_page(
     every item in result.items { item.building == building }
   }
 
+  // So no key is in both lists.
+  claim if succeeds {
+    every item in result.items {
+      (state.patterns.row(item.pattern)?.retired is not none) == search.retired
+    }
+  }
+
   access.permit_read(state, caller, building)
   all = state.keys.all_by(it => it.holdings)
   rows = if search.holder is some(holder) {
@@ -47,17 +56,20 @@ pub fn holdings_page(
     all.under(building)
   }
 
-  found = rows.page<KeyResponse>(search.from, search.limit, (serial, key) => {
-    is_retired = state.retirement_of(key) is not none
-    if is_retired == search.retired { keys.response_for(state, serial, key) } else { none }
-  })
+  found = responses_for(
+    state,
+    rows.page<(Marking, Key)>(search.from, search.limit, (serial, key) => {
+      is_retired = state.patterns.get(key.pattern)?.retired is not none
+      if is_retired == search.retired { (serial, key) } else { none }
+    }),
+  )
 
   // The proof doesn't follow a range of this index, so the claim rests on this check.
   if found.items.any(item => item.building != building) {
     panic("the range has only this building's keys")
   }
 
-  paging.of(found)
+  found
 }
 
 // Every key that was ever issued, by serial number.
@@ -82,10 +94,11 @@ pub fn history_page(
 
   access.permit_read(state, caller, building)
   rows = state.keys.all_with_key(it => it.building, building)
+  responses_for(state, rows.page(wanted.from, wanted.limit, (serial, key) => (serial, key)))
+}
 
-  // Each key's pattern is looked up once the page is made, since the proof can't follow a lookup
-  // that may panic inside it.
-  found = rows.page(wanted.from, wanted.limit, (serial, key) => (serial, key))
+// This comes once the page is made, since a proof can't follow a lookup that may panic inside one.
+fn responses_for(state: State, found: store.Page<(Marking, Key)>) -> Page<KeyResponse> {
   items = found.items.map(((serial, key)) => keys.response_for(state, serial, key))
   Page { items, next: found.next }
 }
