@@ -25,6 +25,7 @@
 - On the routes for rekeying and for approving together, a malformed body gets 400 whoever sends it. Then outsiders get 404, and the building's other people 403. An order is then refused with 400 if it names its own pattern, 404 if the building has no such pattern, and 409 if either is retired.
 - An order stands until it's replaced or cancelled, even if its replacement is retired first. It then can't be carried out, and the owner has to name another. Two patterns may name each other, and several may name the same one.
 - A retirement goes by a holder's exact name, so "Di" and "di" are two holders. It counts a request whose approval has lapsed as open. It makes its requests whatever the replacement's limit is.
+- Other changes wait for a retirement, which takes about half a second for 10,000 holders, and two seconds if its two patterns have 190,000 keys out.
 - A retirement can't be undone, and a building that has a retired pattern can't be removed.
 - One server is one shop, and its serial numbers and pattern codes are unique across all of its buildings.
 - A serial number or a pattern's code is 1 to 64 of A-Z, 0-9, "-" and ".", and doesn't start with ".". Case and the spaces around it are ignored, but "1-23" and "12-3" are different.
