@@ -1,9 +1,12 @@
 # Notes
 
+## Open question
+- **Should writing off a lost key free its place under the copy limit?** It doesn't. The write-off ticket says that the key "no longer counts as out", but doesn't mention the limit, and SPEC.md says that "every unreturned key counts against the limit, including one reported lost". The key may still open the door. So it leaves the holdings and its pattern's `unreturned`, but keeps its place until it's returned, and an issue can get 409 `limit_reached` while `unreturned` is below `limit`. An owner who wants another copy raises the limit. A retired pattern gets no keys, so it makes no difference there.
+
 ## Rules that must always hold
 1. No key is issued unless its approver is still a signatory of that building at that moment, and has been ever since they approved.
 2. One approval gets one key, of the pattern and for the holder that were approved.
-3. No key is issued that would take its pattern over the limit, counting lost keys, even if two locksmiths work at once.
+3. No key is issued that would take its pattern over the limit, counting lost keys whether or not they were written off, even if two locksmiths work at once.
 4. A serial number belongs to one key forever, and that key's record is never erased or rewritten.
 5. Only a building's owner appoints or removes its signatories and sets its limits, and only a signatory approves.
 6. Only a locksmith records that a key was issued, returned or destroyed.
@@ -14,7 +17,9 @@
 11. Every key and every request keeps its pattern and its building for good, even if a removal arrives at the same moment as the request.
 12. A pattern is retired only by a locksmith, on its owner's order. It then stays retired, and no key of it is issued, even if an issue arrives at the same moment.
 13. No approval carries over to a replacement. Each of its keys needs a current signatory's approval of its own, and room under the limit that the owner set.
-14. Every key that's out is in exactly one of the two lists of holdings.
+14. Every key that's out is in exactly one of the two lists of holdings. A key is out if it's held or lost, and not once it's written off.
+15. Only a building's owner writes off its keys, and only ones that were reported lost.
+16. A key that's written off keeps its whole record, which shows who wrote it off and when.
 
 ## Other rules
 - A building is one set of locks. Register a wing that needs its own signatories as a building.
@@ -33,8 +38,9 @@
 - The holder that a locksmith records has to match the request exactly. A review ignores case, invisible characters, the spaces around the name, and the kind and number of those between its words. It takes the Turkish ı and İ for i, and ’ (U+2019), ‘ (U+2018) and ʼ (U+02BC) for the plain apostrophe. Accents and other punctuation count, and it matches no other characters that only look alike.
 - An approval doesn't reserve a place, and doesn't expire. A request that's approved can't be approved again unless that has lapsed.
 - An approval that has lapsed never comes back, even if its signatory is appointed again. The request needs a new one.
-- A destroyed key doesn't count against the limit, and a lost one does until it's returned. A lost key can't be recorded as destroyed before that, so one that's never found takes a place for good.
-- An owner may set a limit below the number of keys that are out. No more are issued until there's room.
+- A destroyed key doesn't count against the limit, and a lost one does until it's returned, even if it's written off. It can't be recorded as destroyed before that, so one that's never found takes a place for good.
+- A lost key can be written off whether or not its pattern is retired. That changes no request, and can't be undone. A search of the holdings then no longer finds the key, though it may still open a door.
+- An owner may set a limit below the number of keys that count against it. No more are issued until there's room.
 - Removing a signatory doesn't affect the keys that were already issued on their approval.
 - An owner isn't a signatory unless they appoint themselves. One person may ask for, approve and issue a key if they have each of those rights.
 - A withdrawn or declined request is deleted. One whose key was issued is kept, and can't be withdrawn.
