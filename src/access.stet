@@ -20,11 +20,12 @@ pub type Action =
   | withdraw
   | issue
   | report_loss
+  | write_off
   | take_back
 
 table may(part: Part, action: Action) -> Bool {
   _          | :see or :ask or :withdraw or :report_loss => true
-  :owner     | :appoint or :set_limit or :order_replacement => true
+  :owner     | :appoint or :set_limit or :order_replacement or :write_off => true
   :signatory | :approve                                  => true
   :locksmith | :add_pattern or :unregister or :retire or :issue or :take_back => true
   _          | _                                         => false

@@ -1,6 +1,7 @@
-import server/scenarios { kill, start, wait }
+import server/scenarios { kill, Reply, start, wait }
 import ./scenes {
-  ask, new_locksmith, new_site, refusal, send_approval, send_event, send_issue, with_server,
+  ask, mill_house, new_locksmith, new_site, put_limit, refusal, send_approval, send_event,
+  send_issue, sign_up, Site, with_server,
 }
 
 with scenarios
@@ -83,5 +84,162 @@ test "a key's record says who took each step, and when" {
     }
 
     expect mill.owner.get("{mill.path()}/signatories").is_time_near("items.0.since", 1h * -5)
+  })
+}
+
+// ## Writing off a lost key
+
+// Of MH-A, Hana holds A-1, Bo's A-2 and A-3 are lost, Cy's A-4 is returned, and Di's A-5 is
+// destroyed. It has since been retired for MH-B, so Hana has a pending request.
+fn after_rekeying() -> Site {
+  mill = mill_house()
+  expect mill.add_pattern("MH-B").status() == 201
+  for code in ["MH-A", "MH-B"] { expect put_limit(mill.owner, code, 9).status() == 200 }
+  for at, holder in ["Hana", "Bo", "Bo", "Cy", "Di"] {
+    expect mill.issue("A-{at + 1}", holder).status() == 201
+  }
+
+  for (serial, event) in [
+    ("A-2", "lost"),
+    ("A-3", "lost"),
+    ("A-4", "returned"),
+    ("A-5", "destroyed"),
+  ] {
+    expect send_event(mill.locksmith, serial, event).status() == 200
+  }
+
+  expect mill.rekey("MH-B").int_at("new_requests") == 1
+  mill
+}
+
+fn Site.write_off(self, serial: Str) -> Reply { send_event(@owner, serial, "written-off") }
+fn Site.unreturned(self) -> Int { @list("patterns").int_at("items.0.unreturned") }
+
+fn Site.serials(self, list: Str) -> List<Text> {
+  page = @list(list)
+  List.filled_by(page.int_at("items.size"), at => page.text_at("items.{at}.serial"))
+}
+
+test "a key that's written off is no longer out, and keeps its record" {
+  with_server(() => {
+    mill = after_rekeying()
+    earlier = mill.owner.get("/keys/A-2")
+    expect mill.unreturned() == 3 and not earlier.contains("written_off")
+
+    wait(1h)
+    key = mill.write_off("a-2")
+    expect key.status() == 200 and key.text_at("status") == "written_off"
+    expect key.text_at("written_off.by.name") == "olga" and key.is_time_near("written_off.at", 0s)
+    for field in ["holder", "request", "approved", "issued", "lost", "retired"] {
+      expect key.json_at(field) == earlier.json_at(field)
+    }
+
+    for _ in 0..2 {
+      expect mill.owner.get("/keys/A-2").body == key.body
+      expect mill.serials("holdings?retired=true") == ["A-3", "A-1"]
+      expect mill.serials("holdings?retired=true&holder=bo") == ["A-3"]
+      expect mill.serials("holdings").is_empty() and mill.unreturned() == 2
+      expect mill.serials("keys") == ["A-1", "A-2", "A-3", "A-4", "A-5"]
+      expect mill.list("keys").json_at("items.1") == key.body
+      kill()
+      start([])
+    }
+  })
+}
+
+test "only the owner writes off a key, and nobody else is told why it can't be" {
+  with_server(() => {
+    (mill, olaf) = (after_rekeying(), sign_up("olaf"))
+    earlier = mill.list("keys").body
+    for (client, status) in [(mill.signatory, 403), (mill.locksmith, 403), (olaf, 404)] {
+      for serial in ["A-2", "A-1"] {
+        expect send_event(client, serial, "written-off").status() == status
+      }
+    }
+
+    expect mill.write_off("A-9").status() == 404
+    expect mill.owner.get("/keys/A-2").text_at("status") == "lost"
+    expect mill.list("keys").body == earlier
+  })
+}
+
+test "only a key that's lost is written off, and its holder's request stays" {
+  with_server(() => {
+    mill = after_rekeying()
+    (history, waiting) = (mill.list("keys").body, mill.list("requests"))
+    for (serial, status) in [("A-1", "held"), ("A-4", "returned"), ("A-5", "destroyed")] {
+      expect refusal(mill.write_off(serial)) == "409 key_is_{status}"
+    }
+
+    expect mill.list("keys").body == history
+    expect send_event(mill.signatory, "A-1", "lost").status() == 200
+    expect mill.write_off("A-1").status() == 200
+    expect mill.list("requests").body == waiting.body
+    expect waiting.text_at("items.0.status") == "pending"
+  })
+}
+
+test "a key that's written off isn't lost, destroyed or written off again, and keeps its number" {
+  with_server(() => {
+    mill = after_rekeying()
+    key = mill.write_off("A-2")
+    for reply in [
+      mill.write_off("A-2"),
+      send_event(mill.owner, "A-2", "lost"),
+      send_event(mill.locksmith, "A-2", "destroyed"),
+    ] {
+      expect refusal(reply) == "409 key_is_written_off"
+    }
+
+    id = mill.open_ids()[0]
+    expect send_approval(mill.signatory, id).status() == 200
+    expect refusal(send_issue(mill.locksmith, id, "A-2", "Hana")) == "409 serial_taken"
+    expect mill.owner.get("/keys/A-2").body == key.body
+  })
+}
+
+test "a key that turns up after its write-off is returned as usual, and keeps its stamps" {
+  with_server(() => {
+    mill = after_rekeying()
+    key = mill.write_off("A-2")
+    expect send_event(mill.owner, "A-2", "returned").status() == 403
+    for event in ["returned", "destroyed"] {
+      wait(1h)
+      found = send_event(mill.locksmith, "A-2", event)
+      expect found.status() == 200 and found.text_at("status") == event
+      for stamp in ["lost", "written_off"] { expect found.json_at(stamp) == key.json_at(stamp) }
+      expect mill.unreturned() == 2
+      expect refusal(mill.write_off("A-2")) == "409 key_is_{event}"
+    }
+  })
+}
+
+test "write-offs leave nothing of a retired pattern to collect, but it still can't be removed" {
+  with_server(() => {
+    mill = after_rekeying()
+    for serial in ["A-2", "A-3"] { expect mill.write_off(serial).status() == 200 }
+    expect send_event(mill.locksmith, "A-1", "returned").status() == 200
+    expect mill.serials("holdings?retired=true").is_empty() and mill.unreturned() == 0
+    expect refusal(mill.locksmith.delete("/patterns/MH-A")) == "409 pattern_in_use"
+  })
+}
+
+test "a key that's written off keeps its place until it's returned, since it may open a door" {
+  with_server(() => {
+    mill = new_site("mill")
+    _ = (mill.issue("S-1"), mill.issue("S-2"), send_event(mill.owner, "S-1", "lost"))
+    expect mill.write_off("S-1").status() == 200
+    for _ in 0..2 {
+      expect mill.serials("holdings") == ["S-2"] and mill.unreturned() == 1
+      expect refusal(mill.issue("S-3")) == "409 limit_reached"
+      kill()
+      start([])
+    }
+
+    expect put_limit(mill.owner, mill.pattern, 3).int_at("unreturned") == 1
+    expect mill.issue("S-3").status() == 201
+    expect refusal(mill.issue("S-4")) == "409 limit_reached"
+    expect send_event(mill.locksmith, "S-1", "returned").status() == 200
+    expect mill.issue("S-4").status() == 201
   })
 }

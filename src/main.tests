@@ -15,9 +15,11 @@ fn set_up_customer(name: Str) -> Customer {
   _ = (site.appoint("{name}-former"), site.remove("{name}-former"))
   _ = (ask(site.owner, site.pattern, "{name} Waiting"), site.approved_request("{name} Approved"))
   _ = (site.issue("{name}-1", "{name} Holder"), site.issue("{name}-2", "{name} Loser"))
-  for event in ["lost", "returned", "destroyed"] {
-    _ = send_event(site.locksmith, "{name}-2", event)
-  }
+  _ = (
+    send_event(site.locksmith, "{name}-2", "lost"),
+    send_event(site.owner, "{name}-2", "written-off"),
+  )
+  for event in ["returned", "destroyed"] { _ = send_event(site.locksmith, "{name}-2", event) }
 
   _ = (site.add_pattern("{name}-SLIP"), site.locksmith.delete("/patterns/{name}-SLIP"))
   _ = (site.add_pattern("{name}-NEXT"), put_order(site.owner, site.pattern, "{name}-NEXT"))
@@ -49,6 +51,7 @@ fn set_up_customer(name: Str) -> Customer {
     ],
     refused: [
       (site.signatory, "PUT DELETE /buildings/:id/signatories/* /patterns/*"),
+      (site.signatory, "POST /keys/:serial/written-off"),
       (site.owner, "POST /requests/:id/approve /buildings/:id/approve"),
     ],
     leavers: [(spare, removal)],

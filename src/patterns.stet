@@ -28,7 +28,7 @@ pub data PatternResponse is Json {
 
 pub fn response_for(state: State, code: Str, pattern: Pattern) -> PatternResponse {
   Pattern { building, limit, replacement, retired } = pattern
-  unreturned = state.unreturned_count(code)
+  unreturned = state.out_count(code)
   PatternResponse { code, building, limit, unreturned, replacement, retired }
 }
 
@@ -98,8 +98,8 @@ fn set_limit(caller: SignedIn<Text>, request: Request, code: Str, new: NewLimit)
   })
 }
 
-// The limit may go below the number of keys that are out, which stops any more until enough are
-// back.
+// The limit may go below the number of keys that count against it, which stops any more until
+// enough are back.
 pub fn change_limit(edit state: State, edit tx: Tx, code: Marking, limit: CopyLimit) -> Pattern {
   claim succeeds
     == ((old state).patterns.row(code) is some(pattern)

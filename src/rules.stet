@@ -114,6 +114,12 @@ pub State is saved_state.Stored {
       tx.keeps_rule("only its return frees a lost key's place", lost_keys_count(before, after))
     proved require kept_lost_keys
 
+    kept_write_offs = tx.keeps_rule(
+      "only the owner writes off a key, and only one that's lost",
+      owner_writes_off(before, after, tx),
+    )
+    proved require kept_write_offs
+
     kept_records = tx.keeps_rule(
       "only a locksmith records an issue, a return or a destruction",
       locksmith_records(before, after, tx),
@@ -339,6 +345,7 @@ fn serials_stay(before: State, after: State) -> Bool {
       and later == Key {
         ..earlier,
         lost: earlier.lost else later.lost,
+        written_off: earlier.written_off else later.written_off,
         returned: earlier.returned else later.returned,
         destroyed: earlier.destroyed else later.destroyed,
       }
@@ -352,11 +359,23 @@ fn lost_keys_count(before: State, after: State) -> Bool {
   })
 }
 
-// Anyone else can only add a loss.
+// The loss has to be older than this change, and the key mustn't have turned up since.
+fn owner_writes_off(before: State, after: State, tx: Tx) -> Bool {
+  after.keys.all_changes(before.keys, (_, was, now) => {
+    key = now else return true
+    if key.written_off == was?.written_off { return true }
+    before.is_owner(key.building, tx.user_id)
+      and was?.lost is not none
+      and key.returned is none
+      and key.destroyed is none
+  })
+}
+
+// Anyone else can only add a loss or a write-off.
 fn locksmith_records(before: State, after: State, tx: Tx) -> Bool {
   is_locksmith(tx) or after.keys.all_changes(before.keys, (_, was, now) => {
     (some(earlier), some(later)) = (was, now) else return false
-    later == Key { ..earlier, lost: later.lost }
+    later == Key { ..earlier, lost: later.lost, written_off: later.written_off }
   })
 }
 
@@ -391,6 +410,7 @@ fn stamps_are_true(before: State, after: State, tx: Tx, name: Str) -> Bool {
     key = now else return true
     is_kept_or_new(was?.issued, key.issued, fresh)
       and is_kept_or_new(was?.lost, key.lost, fresh)
+      and is_kept_or_new(was?.written_off, key.written_off, fresh)
       and is_kept_or_new(was?.returned, key.returned, fresh)
       and is_kept_or_new(was?.destroyed, key.destroyed, fresh)
   })

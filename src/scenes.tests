@@ -152,7 +152,7 @@ pub fn Site.issue(self, serial: Str, holder: Str = "Hana") -> Reply {
   send_issue(@locksmith, @approved_request(holder), serial, holder)
 }
 
-// `event` is "lost", "returned" or "destroyed".
+// `event` is "lost", "written-off", "returned" or "destroyed".
 pub fn send_event(by: TestClient, serial: Str, event: Str) -> Reply {
   by.post("/keys/{serial}/{event}", "")
 }

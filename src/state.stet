@@ -110,7 +110,7 @@ pub RequestIndexes is store.Indexes<Text, KeyRequest> {
   }
 }
 
-// One physical key. Its record only grows: each of the last three stamps is set once at most.
+// One physical key. Its record only grows: each of the last four stamps is set once at most.
 pub data Key {
   building: Text,
   pattern: Marking,
@@ -119,20 +119,17 @@ pub data Key {
   approved: Stamp,
   issued: Stamp,
   lost: Stamp? = none,
+  written_off: Stamp? = none,
   returned: Stamp? = none,
   destroyed: Stamp? = none,
 }
 
-pub table KeyStatus | is_out: Bool {
-  held              | true
-  lost              | true
-  returned          | false
-  destroyed         | false
-}
+pub type KeyStatus = held | lost | written_off | returned | destroyed
 
 pub fn Key.status(self) -> KeyStatus {
   if @destroyed is not none { return :destroyed }
   if @returned is not none { return :returned }
+  if @written_off is not none { return :written_off }
   if @lost is not none { :lost } else { :held }
 }
 
@@ -155,7 +152,8 @@ pub data KeyIndexes {
   building: store.Index<Text>,
   pattern: store.Index<Text>,
   unreturned: store.Index<Text>,        // by pattern
-  holdings: store.Index<(Text, Text)>,  // the same keys, by building and holder
+  written_off: store.Index<Text>,       // those of them that aren't out, by pattern
+  holdings: store.Index<(Text, Text)>,  // those that are, by building and holder
 }
 
 pub KeyIndexes is store.Indexes<Marking, Key> {
@@ -167,20 +165,38 @@ pub KeyIndexes is store.Indexes<Marking, Key> {
           or (pattern == key.pattern and key.returned is none and key.destroyed is none))
     }
 
-    // The owner's review is read from this one, so it has to have the same keys.
+    // The owner's review is read from these two, so each of those keys has to be in just one.
+    claim every pattern: Text {
+      @written_off.has(pattern)
+        == ((old @written_off).has(pattern)
+          or (pattern == key.pattern
+            and key.written_off is not none
+            and key.returned is none
+            and key.destroyed is none))
+    }
+
     claim every entry: (Text, Text) {
       @holdings.has(entry)
         == ((old @holdings).has(entry)
           or (entry == (key.building, holder_key(key.holder))
+            and key.written_off is none
             and key.returned is none
             and key.destroyed is none))
     }
 
     @building.add(key.building)
     @pattern.add(key.pattern)
-    if key.status().is_out {
-      @unreturned.add(key.pattern)
-      @holdings.add((key.building, holder_key(key.holder)))
+    match key.status() {
+      :held | :lost => {
+        @unreturned.add(key.pattern)
+        @holdings.add((key.building, holder_key(key.holder)))
+      }
+      // It may still open a door, so it keeps its place under the limit.
+      :written_off => {
+        @unreturned.add(key.pattern)
+        @written_off.add(key.pattern)
+      }
+      :returned | :destroyed => {}
     }
   }
 }
@@ -204,6 +220,11 @@ pub const database = saved_state.Database<State>.new()
 // How many keys count against this pattern's limit.
 pub fn State.unreturned_count(self, pattern: Str) -> Int {
   @keys.count_by(it => it.unreturned, pattern)
+}
+
+// How many of those are out, which is what a pattern shows as `unreturned`.
+pub fn State.out_count(self, pattern: Str) -> Int {
+  @unreturned_count(pattern) - @keys.count_by(it => it.written_off, pattern)
 }
 
 // A key has no stamp of its own for this, so a retirement needn't rewrite any key's record.

@@ -277,6 +277,48 @@ test "only its return frees a lost key's place" {
   }))
 }
 
+fn written_off_by(user: Str) -> Key { Key { ..lost_key(), written_off: stamp(user) } }
+
+test "only the owner writes off a key" {
+  user = each("olga", "sam", "lou", "bea")
+  expect is_allowed(user, state => state.keys.put("S-1", written_off_by(user))) == (user == "olga")
+}
+
+test "only a key that's lost is written off" {
+  rule = "only the owner writes off a key, and only one that's lost"
+  for lost in [none, some(stamp("olga"))] {
+    key = Key { ..held_key(), lost, written_off: stamp("olga") }
+    expect broken_rule("olga", state => state.keys.put("S-0", key)) == rule
+  }
+
+  born_lost = Key { ..key_for("approved"), lost: stamp("lou"), written_off: stamp("lou") }
+  expect broken_rule("lou", state => add_key(edit state, "S-2", born_lost)) == rule
+
+  var before = sample()
+  found = Key { ..lost_key(), returned: stamp("lou") }
+  before.keys.put("S-1", found)
+  late = Key { ..found, written_off: stamp("olga") }
+  expect broken_from(before, "olga", state => state.keys.put("S-1", late)) == rule
+}
+
+test "a key that's written off keeps its record, and its place under the limit" {
+  var before = sample()
+  key = written_off_by("olga")
+  before.keys.put("S-1", key)
+  for altered in [lost_key(), written_off_by("lou"), Key { ..key, lost: none }] {
+    expect broken_from(before, each("olga", "lou"), state => state.keys.put("S-1", altered))
+      == "a serial number keeps its key's record forever"
+  }
+
+  destroyed = Key { ..key, destroyed: stamp("lou") }
+  expect broken_from(before, "lou", state => state.keys.put("S-1", destroyed))
+    == "only its return frees a lost key's place"
+  expect broken_from(before, "lou", state => {
+    add_key(edit state, "S-2", key_for("approved"))
+    add_key(edit state, "S-3", key_for("also approved"))
+  }) == "no key is issued over its pattern's limit"
+}
+
 test "only a locksmith records an issue, a return or a destruction" {
   user = each("olga", "sam", "lou")
   returned = Key { ..lost_key(), returned: stamp(user) }
@@ -297,11 +339,16 @@ test "only a building's people change its requests and keys" {
   expect is_allowed(user, state => state.keys.put("S-0", lost)) == has_a_part
 }
 
-type Stamped = request | approval | issue | loss | handing_in | destruction | retirement
+type Stamped = request | approval | issue | loss | write_off | handing_in | destruction | retirement
 
 // Has someone who may take the step take it, and gives them their own stamp to alter.
 fn rule_broken_by(step: Stamped, alter: fn(Stamp) -> Stamp) -> Text? {
-  user = if step is :approval { "sam" } else { "lou" }
+  user = match step {
+    :approval => "sam"
+    :write_off => "olga"
+    else => "lou"
+  }
+
   given = alter(stamp(user))
   broken_rule(user, state => match step {
     :request => state.requests.put("new", KeyRequest { ..request_at(:pending), requested: given })
@@ -309,6 +356,7 @@ fn rule_broken_by(step: Stamped, alter: fn(Stamp) -> Stamp) -> Text? {
       state.requests.put("pending", request_at(:approved(Approval { given, appointment: "first" })))
     :issue => add_key(edit state, "S-2", Key { ..key_for("approved"), issued: given })
     :loss => state.keys.put("S-0", Key { ..held_key(), lost: given })
+    :write_off => state.keys.put("S-1", Key { ..lost_key(), written_off: given })
     :handing_in => state.keys.put("S-0", Key { ..held_key(), returned: given })
     :destruction => state.keys.put("S-0", Key { ..held_key(), destroyed: given })
     :retirement => retire(edit state, "C", given)
