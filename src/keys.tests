@@ -1,3 +1,4 @@
+import tasks
 import server/scenarios { kill, Reply, start, wait }
 import ./scenes {
   ask, mill_house, new_locksmith, new_site, put_limit, refusal, send_approval, send_event,
@@ -241,5 +242,44 @@ test "a key that's written off keeps its place until it's returned, since it may
     expect refusal(mill.issue("S-4")) == "409 limit_reached"
     expect send_event(mill.locksmith, "S-1", "returned").status() == 200
     expect mill.issue("S-4").status() == 201
+  })
+}
+
+test "a write-off that arrives with the key's return comes first or not at all" {
+  with_server(() => {
+    mill = after_rekeying()
+    (written_off, returned) = simulate(
+      only: [],
+      () => tasks.all(
+        () => mill.write_off("A-2"),
+        () => send_event(mill.locksmith, "A-2", "returned"),
+      ),
+    )
+
+    key = mill.owner.get("/keys/A-2")
+    expect key.body == returned.body and key.text_at("status") == "returned"
+    expect mill.unreturned() == 2
+    if key.contains("written_off") {
+      expect key.json_at("written_off") == written_off.json_at("written_off")
+    } else {
+      expect refusal(written_off) == "409 key_is_returned"
+    }
+  })
+}
+
+test "whatever fails, a write-off is saved whole or not at all, and a retry finishes it" {
+  with_server(() => {
+    mill = after_rekeying()
+    owner = mill.owner.with_header("idempotency-key", "once")
+    reply = simulate(() => send_event(owner, "A-2", "written-off"))
+
+    if mill.owner.get("/keys/A-2").text_at("status") == "written_off" {
+      expect mill.unreturned() == 2
+    } else {
+      expect reply.end is not :status(200) and mill.unreturned() == 3
+    }
+
+    expect send_event(owner, "A-2", "written-off").text_at("written_off.by.name") == "olga"
+    expect mill.serials("holdings?retired=true") == ["A-3", "A-1"] and mill.unreturned() == 2
   })
 }

@@ -21,6 +21,7 @@ type Step =
   | issue(Serial)
   | withdraw
   | record(Serial, Event)
+  | write_off(Serial)
   | appoint(Signer)
   | remove(Signer)
   | set_limit(Code, Limit)
@@ -65,6 +66,13 @@ fn Model.out(self, code: Code) -> Int {
   @keys.count((_, key) => key.code == code and (key.status == "held" or key.status == "lost"))
 }
 
+// The keys that count against the limit.
+fn Model.places_taken(self, code: Code) -> Int {
+  @keys.count(
+    (_, key) => key.code == code and key.status != "returned" and key.status != "destroyed"
+  )
+}
+
 fn Model.approve(edit self, at: Int, signer: Signer) -> Text {
   edit request = @waiting[at]
   if not @signers.has(signer) { return "404 not_found" }
@@ -79,7 +87,10 @@ fn Model.issue(edit self, at: Int, serial: Serial) -> Text {
   if approver is none { return "409 not_approved" }
   if has_lapsed { return "409 approval_lapsed" }
   if @keys.has(serial) { return "409 serial_taken" }
-  if @limits.get(code) is some(limit) and @out(code) >= limit { return "409 limit_reached" }
+  if @limits.get(code) is some(limit) and @places_taken(code) >= limit {
+    return "409 limit_reached"
+  }
+
   @keys[serial] = Issued { code, holder }
   _ = @waiting.remove(at)
   "ok"
@@ -89,12 +100,19 @@ fn Model.record(edit self, serial: Serial, event: Event) -> Text {
   edit key = @keys.get(serial) else return "404 not_found"
   earlier = match event {
     :lost => "held"
-    :returned => "held lost"
+    :returned => "held lost written_off"
     :destroyed => "held returned"
   }
 
   if not earlier.contains(key.status) { return "409 key_is_{key.status}" }
   key.status = event.name
+  "ok"
+}
+
+fn Model.write_off(edit self, serial: Serial) -> Text {
+  edit key = @keys.get(serial) else return "404 not_found"
+  if key.status != "lost" { return "409 key_is_{key.status}" }
+  key.status = "written_off"
   "ok"
 }
 
@@ -231,6 +249,9 @@ fn compare(steps: [Step]) {
         expect outcome(send_event(mill.locksmith, "{serial}", event.name))
           == model.record(serial, event)
       }
+      :write_off(serial) => {
+        expect outcome(send_event(mill.owner, "{serial}", "written-off")) == model.write_off(serial)
+      }
       :appoint(signer) => {
         expect mill.appoint(signer.name).status() == 204
         _ = model.signers.push_unique(signer)
@@ -365,5 +386,32 @@ test "the server agrees after any two steps between an order and its retirement"
     :issue(3),
     :order(:front, :sue, 2),
     :remove_pattern(:back),
+  ]))
+}
+
+test "the server agrees after any two steps on a full pattern's lost key" with scenarios {
+  set_time_limit(120s)
+  choices: List<Step> = [
+    :write_off(0),
+    :record(0, :lost),
+    :record(0, :returned),
+    :record(0, :destroyed),
+    :set_limit(:front, 2),
+    :retire(:front),
+  ]
+
+  (first, second) = (each(choices), each(choices))
+  with_server(() => compare([
+    :order(:front, :sue, 0),
+    :record(0, :lost),
+    :replace(:front),
+    first,
+    second,
+    :order(:front, :sue, 1),
+    :write_off(0),
+    :retire(:front),
+    :set_limit(:back, 1),
+    :approve_all(:sue),
+    :issue(2),
   ]))
 }

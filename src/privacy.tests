@@ -8,18 +8,20 @@ import ./scenes {
 
 with scenarios
 
-// The mill has the keys S-1 and S-2, and a request that's pending. The barn has a key for the same
-// holder. Two of the outsiders used to have a part in the mill, and took steps in those records.
+// The mill has the keys S-1 and S-2, a lost S-0, and a request that's pending. The barn has a key
+// for the same holder. Two of the outsiders used to have a part in the mill, and took steps in
+// those records.
 data Setting { mill: Site, pending: Text, outsiders: List<TestClient> }
 
 fn new_setting() -> Setting {
   (mill, barn) = (new_site("mill"), new_site("barn"))
   (removed, dismissed) = (sign_up("removed"), new_locksmith("dismissed"))
-  _ = (mill.appoint("removed"), put_limit(mill.owner, mill.pattern, 3))
+  _ = (mill.appoint("removed"), put_limit(mill.owner, mill.pattern, 4))
   first = ask(dismissed, mill.pattern, "Hana").text_at("id")
   expect send_approval(removed, first).status() == 200
   expect send_issue(dismissed, first, "S-1", "Hana").status() == 201
   expect mill.issue("S-2").status() == 201 and barn.issue("B-1").status() == 201
+  expect mill.issue("S-0").status() == 201 and send_event(removed, "S-0", "lost").status() == 200
   pending = ask(removed, mill.pattern, "Hana").text_at("id")
   expect mill.remove("removed").status() == 204
   expect log_in("manager").delete("/locksmiths/dismissed").status() == 204
@@ -41,7 +43,10 @@ fn expect_hidden(make_secret: fn(Setting) -> Reply) {
     )
 
     expect reply.status() < 300
-    for outsider in setting.outsiders { _ = outsider.delete("/requests/{setting.pending}") }
+    for outsider in setting.outsiders {
+      _ = outsider.delete("/requests/{setting.pending}")
+      for at in 0..=3 { _ = send_event(outsider, "S-{at}", "written-off") }
+    }
   })
 }
 
@@ -50,11 +55,12 @@ test "outsiders can't tell that a key was issued" {
   expect_hidden(setting => setting.mill.issue("S-3"))
 }
 
-test "outsiders can't tell that keys were lost, returned or destroyed" {
+test "outsiders can't tell that keys were lost, written off, returned or destroyed" {
   set_time_limit(5m)
   expect_hidden(setting => {
     expect send_event(setting.mill.locksmith, "S-2", "returned").status() == 200
     expect send_event(setting.mill.locksmith, "S-2", "destroyed").status() == 200
+    expect send_event(setting.mill.owner, "S-0", "written-off").status() == 200
     send_event(setting.mill.owner, "S-1", "lost")
   })
 }
