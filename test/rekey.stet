@@ -9,6 +9,8 @@ data Retired is Json { new_requests: Int }
 data Refusal is Json { error: Text }
 data Listed is Json { id: Text?, holder: Text }
 data Page is Json { items: List<Listed>, next: Text? }
+data Counted is Json { unreturned: Int }
+data Patterns is Json { items: List<Counted> }
 
 // Olga owns the building, and signs for it.
 data Site { id: Text, shop: web.Client, owner: web.Client }
@@ -39,7 +41,7 @@ fn Site.approve_together(self, ids: [Text]) {
   }
 }
 
-// Every page of the building's "requests" or "holdings".
+// Every page of the building's "requests", "holdings" or "keys".
 fn Site.list(self, name: Str, retired: Bool = false) -> List<Listed> {
   var items = List<Listed>(), from = ""
   loop {
@@ -115,10 +117,33 @@ fn check_largest(tower: Site) {
   ensure(tower.list("holdings").is_empty(), "a retired key is listed as working")
 }
 
+// None of those 10,000 keys is handed in, and the owner writes off each one twice.
+fn check_write_offs(tower: Site) {
+  serials = List.filled_by(10_000, at => at.zero_pad(64))
+  _ = tasks.map_index(serials.size, max_tasks: 64, at => {
+    ensure(status_of(tower.owner, "POST", "/keys/{serials[at]}/lost") == 200, "no loss")
+  })
+
+  statuses = tasks.map_index(2 * serials.size, max_tasks: 64, at => {
+    status_of(tower.owner, "POST", "/keys/{serials[at / 2]}/written-off")
+  })
+
+  ensure(statuses.chunks(2).all(pair => pair.sorted() == [200, 409]), "not just one write-off each")
+  ensure(tower.list("holdings", retired: true).is_empty(), "a written-off key is listed as out")
+  ensure(tower.list("keys").size == serials.size, "a written-off key has left the history")
+  patterns = tower.owner.get_json<Patterns>("/buildings/{tower.id}/patterns").items
+  ensure(
+    patterns.map(pattern => pattern.unreturned) == [0, 0, 0],
+    "a written-off key counts as out",
+  )
+}
+
 fn main() {
   server = start()
   (shop, owner) = (sign_in("/login", "manager"), sign_in("/join", "olga"))
   check_quota(new_site(shop, owner, ["MH-A", "MH-B", "MH-C"]))
-  check_largest(new_site(shop, owner, ["A", "B", "C"]))
+  tower = new_site(shop, owner, ["A", "B", "C"])
+  check_largest(tower)
+  check_write_offs(tower)
   ensure(exec.stop(server, :term, 10s) is :exited(0), "the server didn't stop cleanly")
 }
