@@ -68,7 +68,22 @@ call $olga GET "/buildings/$mill/holdings?retired=true"
 
 A retirement withdraws the old pattern's open requests. Each exact name then gets a pending request for each held key and open request that it had of the old pattern, less those that it has of the replacement. A lost key counts on neither side, so ask for its replacement yourself. Neither limit changes.
 
-It's refused with 409 and `not_ordered`, `pattern_retired` or `too_many_requests`, checked in that order. Afterwards, asking for a key of the retired pattern, setting its limit, changing or cancelling its order, or naming it as a replacement gets 409 `pattern_retired`. Its keys show its `retired` stamp, and can still be reported lost, returned and destroyed.
+It's refused with 409 and `not_ordered`, `pattern_retired` or `too_many_requests`, checked in that order. Afterwards, asking for a key of the retired pattern, setting its limit, changing or cancelling its order, or naming it as a replacement gets 409 `pattern_retired`. Its keys show its `retired` stamp, and can still be reported lost, written off, returned and destroyed.
+
+## Writing off a lost key
+
+Hana's old key never turns up, so the owner closes the matter, and nothing is left to collect.
+
+```sh
+call $olga POST /keys/MH-0001/written-off
+call $olga GET "/buildings/$mill/holdings?retired=true"
+```
+
+The key's `status` is then `written_off`, and it has a stamp of that name. It's no longer out, so it leaves the holdings and its pattern's `unreturned`. A key that isn't lost gets 409 `key_is_held`, `key_is_returned`, `key_is_destroyed` or `key_is_written_off`.
+
+**A write-off frees no place under the copy limit,** since the key may still open the door. So an issue can get `limit_reached` while `unreturned` is below `limit`. To allow another copy, raise the limit.
+
+If the key turns up, a locksmith records its return as usual, and it keeps the stamp. Until then, reporting it lost or recording its destruction gets 409 `key_is_written_off`.
 
 ## Routes
 
@@ -95,7 +110,7 @@ Bodies are JSON. Send the token from `/join` or `/login` as `Authorization: Bear
 | `PUT /patterns/:code/replacement` `{code}` | owner | Orders another of the building's patterns as its replacement |
 | `DELETE /patterns/:code/replacement` | owner | Cancels any order |
 | `POST /patterns/:code/retire` `{replacement}` | locksmith | Retires it for good, and asks for its holders' new keys |
-| `GET /buildings/:id/patterns` | its people | Lists each `limit`, how many keys are `unreturned`, and any `replacement` and `retired` |
+| `GET /buildings/:id/patterns` | its people | Lists each `limit`, how many keys are out, as `unreturned`, and any `replacement` and `retired` |
 | `POST /requests` `{pattern, holder}` | its people | Asks for one copy |
 | `GET /requests/:id` | its people | Shows if it's `pending`, `approved`, `lapsed` or `issued` |
 | `GET /buildings/:id/requests` | its people | Lists the requests that have no key yet |
@@ -105,13 +120,14 @@ Bodies are JSON. Send the token from `/join` or `/login` as `Authorization: Bear
 | `POST /requests/:id/issue` `{serial, holder}` | locksmith | Issues its key |
 | `GET /keys/:serial` | its people | Shows a key, and who recorded each step and when |
 | `POST /keys/:serial/lost` | its people | Reports it lost, which frees no place |
+| `POST /keys/:serial/written-off` | owner | Writes off a lost key, which is then no longer out but still takes its place |
 | `POST /keys/:serial/returned`, `/destroyed` | locksmith | Records that, which frees its place |
-| `GET /buildings/:id/holdings` | its people | Lists the unreturned keys that open a door, by holder, or with `?retired=true` those of retired patterns. `?holder=` picks one holder |
+| `GET /buildings/:id/holdings` | its people | Lists the held and lost keys that open a door, by holder, or with `?retired=true` those of retired patterns. `?holder=` picks one holder |
 | `GET /buildings/:id/keys` | its people | Lists every key that was ever issued |
 
 A list is `{"items": […], "next": …}`. Pass `next` as `?from=` for the following page, and `?limit=` for up to 200 items in place of 50.
 
-A search by `?holder=` ignores case, spacing and invisible characters, and takes ’, ‘ and ʼ for the plain apostrophe. Accents and other punctuation still count, so "Jose" doesn't find "José", nor "ONeil" "O'Neil". Before someone leaves, also read the unfiltered lists, `GET /buildings/:id/holdings` with and without `?retired=true`, which between them have every key that's out.
+A search by `?holder=` ignores case, spacing and invisible characters, and takes ’, ‘ and ʼ for the plain apostrophe. Accents and other punctuation still count, so "Jose" doesn't find "José", nor "ONeil" "O'Neil". Before someone leaves, also read the unfiltered lists, `GET /buildings/:id/holdings` with and without `?retired=true`, which between them have every key that's out. One that's written off is listed only by `GET /buildings/:id/keys`.
 
 A refusal is `{"error": CODE, "message": …}`. An issue is refused with 409 and `already_issued`, `not_approved`, `approval_lapsed`, `wrong_holder`, `serial_taken` or `limit_reached`, checked in that order. To retry a change to the register safely, send it with the same `Idempotency-Key` header.
 
@@ -121,15 +137,16 @@ These are proved of every change that any route makes, and checked again as each
 
 - A key is issued only if its approver is a signatory of that building at that moment, under the appointment in which they approved.
 - One approval gets one key, of the pattern and for the holder that were approved.
-- No key is issued over its pattern's limit. Every key that's neither returned nor destroyed counts, and only its return frees a lost key's place.
-- A serial number's record is never removed or given to another key. It can only gain a loss, a return and a destruction.
+- No key is issued over its pattern's limit. Every key that's neither returned nor destroyed counts, even if it's written off, and only its return frees a lost key's place.
+- A serial number's record is never removed or given to another key. It can only gain a loss, a write-off, a return and a destruction, and a stamp that it has never changes.
+- Only a building's owner writes off its keys, and only one that was already reported lost, and is neither returned nor destroyed.
 - Only the owner changes a building's signatories and limits. Only a signatory approves, and in their own name. Only a locksmith registers or removes a building or a pattern, or records an issue, a return or a destruction.
 - No pattern is removed while it has a request, or once it has had a key. No building is removed while it has a pattern or a signatory. A pattern that's registered starts with a limit of 0, even if its code was used before.
 - Only the owner orders a replacement or cancels the order. It names another pattern of the same building, which can't be removed while it's named.
 - Only a locksmith retires a pattern, for the replacement that its owner had already ordered. A retired pattern is never changed or removed, and gets no request, approval or key.
 - Every new request starts with no approval, so none carries over to a replacement.
 - Only a building's people ask for a key, withdraw a request, undo an approval or report a loss.
-- A request, an approval, an issue, a loss, a return, a destruction and a retirement are each stamped with the caller's name and the time of that change.
+- A request, an approval, an issue, a loss, a write-off, a return, a destruction and a retirement are each stamped with the caller's name and the time of that change.
 
 It's also proved that every key and every request keeps its pattern and its building: a new register has none without them, and no change takes them away.
 
@@ -137,14 +154,14 @@ It's proved too that no route changes an existing account's role unless it has c
 
 These are proved of the function that does each route's work. That the route calls it with what was sent, and sends back its answer, is only tested.
 
-- **What's due is done.** An appointment, a removal, a new limit, a request, an approval, a withdrawal, an issue, a loss, a return or a destruction that meets its conditions isn't refused, and is then in the register. So a signatory's removal that answers 204 has ended that appointment, and no other. A locksmith's removal of an unused pattern or building isn't refused either, and removes that one and no other. An issued key is for the request, the serial number and the holder that the locksmith gave, and a new signatory is listed under their account's name. A repeat under the same `Idempotency-Key` only gets the first answer, and does nothing.
+- **What's due is done.** An appointment, a removal, a new limit, a request, an approval, a withdrawal, an issue, a loss, a write-off, a return or a destruction that meets its conditions isn't refused, and is then in the register. So a signatory's removal that answers 204 has ended that appointment, and no other. A locksmith's removal of an unused pattern or building isn't refused either, and removes that one and no other. An issued key is for the request, the serial number and the holder that the locksmith gave, and a new signatory is listed under their account's name. A repeat under the same `Idempotency-Key` only gets the first answer, and does nothing.
 - **An order, or its cancellation,** that meets its conditions isn't refused, and changes no other pattern and nothing else about its own.
 - **A retirement** that a locksmith makes on a standing order, with neither pattern retired, can be refused only as `too_many_requests`. It stamps that pattern, changes no limit, leaves it no open request, and keeps every other request as it was. The subtraction of one list of holders' names from another is proved too. Gathering those names, making a request for each, and the quota are only tested.
 - **Approving together** isn't refused if the caller signs for the building, and each request is a different one of the building's that could be approved alone. Each then has the caller's approval, and no other request has changed. Which refusal is sent, and that it saves nothing, are only tested.
 - **A signatory's removal, a new limit and a cancelled order ask the store to save them even if it's full.** That it then does is only tested, by filling the built server's memory (test/full.stet). A disk that refuses every write refuses these too.
 - **Outsiders get nothing** (src/privacy.stet). Someone who has no part in a building gets the same 404 from each route that names it, or one of its patterns, requests or keys, as if that didn't exist. This covers the routes that are listed in that file, and says nothing of timing.
 - **A building's lists** of signatories, patterns, requests and issued keys have no other building's rows.
-- **The index behind the holdings** has every key that's neither returned nor destroyed, and no other. The retired list has only retired patterns' keys, and the other list has none of them, so no key is in both. That each key that's out is in one of them is only tested.
+- **The index behind the holdings** has every key that isn't written off, returned or destroyed, and no other. The retired list has only retired patterns' keys, and the other list has none of them, so no key is in both. That each key that's out is in one of them is only tested.
 
 These rules are proved only because the code checks for them on every call, and would answer 500 if the check failed:
 
@@ -155,11 +172,11 @@ These rules are proved only because the code checks for them on every call, and 
 
 The proofs trust the server library for sign-in, for its tables and their saving, and for running changes one at a time. They don't cover a call that panics. These are only tested:
 
-- Locksmiths who work at once; a removal, a dismissal or a lowered limit during an issue; the removal of a pattern or a building as something is added to it; a retirement during an issue, another retirement or a change to its order; and crashes, power cuts and a full disk.
+- Locksmiths who work at once; a removal, a dismissal or a lowered limit during an issue; the removal of a pattern or a building as something is added to it; a retirement during an issue, another retirement or a change to its order; a write-off during the key's return or another write-off; and crashes, power cuts and a full disk.
 - That the replies about someone's own building don't depend on another's keys, as through a count or an order. The tests compare what's sent, with and without a secret, to another building's people, a removed signatory, a dismissed locksmith and a caller who isn't signed in.
 - That someone who has lost their part can't have an old reply sent again.
 - Signing in, that logging out ends a token, and that whoever can join can be given each part.
 - Changing a password, which the library does: that it takes the old one, slows guesses, and shuts out the old password and every earlier token, even with a login or another change under way, after a crash, or with the store full.
 - That hiring, dismissing, and registering a building or a pattern work when they should.
 - That "ab-1" and "AB-1" are one serial number, that a review finds a holder whatever the case, spacing, invisible characters or shape of apostrophe, and that a name that looks blank is refused.
-- The rest of what replies and lists contain, including that a list leaves nothing out and has nothing that was removed, and the quota of signatories. test/run.stet has the built server issue 9,000 keys from 10,000 requests, 64 at a time, and then kills it. test/rekey.stet has it rekey 10,000 holders twice.
+- The rest of what replies and lists contain, including a pattern's `unreturned`, that a list leaves nothing out and has nothing that was removed, and the quota of signatories. test/run.stet has the built server issue 9,000 keys from 10,000 requests, 64 at a time, and then kills it. test/rekey.stet has it rekey 10,000 holders twice, and write off all of their keys.
