@@ -138,7 +138,7 @@ These are proved of every change that any route makes, and checked again as each
 - A key is issued only if its approver is a signatory of that building at that moment, under the appointment in which they approved.
 - One approval gets one key, of the pattern and for the holder that were approved.
 - No key is issued over its pattern's limit. Every key that's neither returned nor destroyed counts, even if it's written off, and only its return frees a lost key's place.
-- A serial number's record is never removed or given to another key. It can only gain a loss, a write-off, a return and a destruction, and a stamp that it has never changes.
+- A serial number's record is never removed or given to another key. It can only gain a loss, a write-off, a return and a destruction, and none of its stamps ever changes.
 - Only a building's owner writes off its keys, and only one that was already reported lost, and is neither returned nor destroyed.
 - Only the owner changes a building's signatories and limits. Only a signatory approves, and in their own name. Only a locksmith registers or removes a building or a pattern, or records an issue, a return or a destruction.
 - No pattern is removed while it has a request, or once it has had a key. No building is removed while it has a pattern or a signatory. A pattern that's registered starts with a limit of 0, even if its code was used before.
