@@ -139,7 +139,7 @@ These are proved of every change that any route makes, and checked again as each
 - One approval gets one key, of the pattern and for the holder that were approved.
 - No key is issued over its pattern's limit. Every key that's neither returned nor destroyed counts, even if it's written off, and only its return frees a lost key's place.
 - A serial number's record is never removed or given to another key. It can only gain a loss, a write-off, a return and a destruction, and none of its stamps ever changes.
-- Only a building's owner writes off its keys, and only one that was already reported lost, and is neither returned nor destroyed.
+- Only a building's owner writes off its keys, and only those that were already reported lost and are neither returned nor destroyed.
 - Only the owner changes a building's signatories and limits. Only a signatory approves, and in their own name. Only a locksmith registers or removes a building or a pattern, or records an issue, a return or a destruction.
 - No pattern is removed while it has a request, or once it has had a key. No building is removed while it has a pattern or a signatory. A pattern that's registered starts with a limit of 0, even if its code was used before.
 - Only the owner orders a replacement or cancels the order. It names another pattern of the same building, which can't be removed while it's named.
@@ -152,29 +152,31 @@ It's also proved that every key and every request keeps its pattern and its buil
 
 It's proved too that no route changes an existing account's role unless it has checked that the caller is the manager, and that none changes it to manager. package.stet forbids the library's calls that rename or remove an account, set another's password, or keep a token after a change of password.
 
-These are proved of the function that does each route's work. That the route calls it with what was sent, and sends back its answer, is only tested.
+These are proved of the function that does each route's work. That the route calls it with what was sent, and sends back its answer, is only tested. "Isn't refused" means that the register's rules don't refuse it. The server still may, as with 507 when the store is full, or 429 after too many changes with an `Idempotency-Key`.
 
-- **What's due is done.** An appointment, a removal, a new limit, a request, an approval, a withdrawal, an issue, a loss, a write-off, a return or a destruction that meets its conditions isn't refused, and is then in the register. So a signatory's removal that answers 204 has ended that appointment, and no other. A locksmith's removal of an unused pattern or building isn't refused either, and removes that one and no other. An issued key is for the request, the serial number and the holder that the locksmith gave, and a new signatory is listed under their account's name. A repeat under the same `Idempotency-Key` only gets the first answer, and does nothing.
+- **What's due is done.** An appointment, a new limit, a request, an approval, a withdrawal, an issue, a loss, a write-off, a return or a destruction that meets its conditions isn't refused, and takes effect. An issued key is for the request, the serial number and the holder that the locksmith gave, and a new signatory is listed under their account's name.
+- **Removing** a signatory, an unused pattern or an unused building isn't refused if the caller has that right. It removes that one and no other.
 - **An order, or its cancellation,** that meets its conditions isn't refused, and changes no other pattern and nothing else about its own.
-- **A retirement** that a locksmith makes on a standing order, with neither pattern retired, can be refused only as `too_many_requests`. It stamps that pattern, changes no limit, leaves it no open request, and keeps every other request as it was. The subtraction of one list of holders' names from another is proved too. Gathering those names, making a request for each, and the quota are only tested.
+- **A retirement** that a locksmith makes on a standing order, with neither pattern retired, can be refused only as `too_many_requests`. It stamps that pattern, changes no limit, leaves it no open request, and keeps every other request as it was. Who gets a new request, and how many are too many, are only tested. Just the step that subtracts what each holder already has is proved.
 - **Approving together** isn't refused if the caller signs for the building, and each request is a different one of the building's that could be approved alone. Each then has the caller's approval, and no other request has changed. Which refusal is sent, and that it saves nothing, are only tested.
 - **A signatory's removal, a new limit and a cancelled order ask the store to save them even if it's full.** That it then does is only tested, by filling the built server's memory (test/full.stet). A disk that refuses every write refuses these too.
-- **Outsiders get nothing** (src/privacy.stet). Someone who has no part in a building gets the same 404 from each route that names it, or one of its patterns, requests or keys, as if that didn't exist. This covers the routes that are listed in that file, and says nothing of timing.
+- **An outsider gets 404** (src/privacy.stet). Someone who has no part in a building gets the same 404 as for a record that doesn't exist, if they name it or one of its patterns, requests or keys in a path, or send `POST /requests` for one of its patterns. If they name its pattern as a replacement in their own building, or its request in a list to approve there, it's proved that they're refused, but only tested that they get that 404. Nothing is proved about timing.
 - **A building's lists** of signatories, patterns, requests and issued keys have no other building's rows.
-- **The index behind the holdings** has every key that isn't written off, returned or destroyed, and no other. The retired list has only retired patterns' keys, and the other list has none of them, so no key is in both. That each key that's out is in one of them is only tested.
+- **No key is in both lists of holdings.** The retired list has only retired patterns' keys, and the other has none of them. That they show every key that's out, and none that isn't, is only tested, though it's proved of the index that they're read from.
 
 These rules are proved only because the code checks for them on every call, and would answer 500 if the check failed:
 
 - An approval stays lapsed, whoever is appointed later. Each appointment checks that no approval already has its id.
 - A building's holdings have no other building's keys.
 - A retired pattern gets no approval or key. Each of those checks that its request's pattern isn't retired, though it's proved that a retirement leaves no such request.
-- A retirement's new requests are for another pattern of the same building. It checks that again, though it's proved of each order.
+- A retirement's new requests are for another pattern of the same building. That's proved of the owner's order, and checked again as it's carried out.
 
 The proofs trust the server library for sign-in, for its tables and their saving, and for running changes one at a time. They don't cover a call that panics. These are only tested:
 
 - Locksmiths who work at once; a removal, a dismissal or a lowered limit during an issue; the removal of a pattern or a building as something is added to it; a retirement during an issue, another retirement or a change to its order; a write-off during the key's return or another write-off; and crashes, power cuts and a full disk.
 - That the replies about someone's own building don't depend on another's keys, as through a count or an order. The tests compare what's sent, with and without a secret, to another building's people, a removed signatory, a dismissed locksmith and a caller who isn't signed in.
-- That someone who has lost their part can't have an old reply sent again.
+- Who may see `GET /buildings` and `GET /accounts`, and that the `/me` lists have only the caller's own buildings.
+- That a change sent again under the same `Idempotency-Key` isn't made twice, and that someone who has lost their part can't have an old reply sent again. The library remembers each one for a day, and after that a repeat is a new change.
 - Signing in, that logging out ends a token, and that whoever can join can be given each part.
 - Changing a password, which the library does: that it takes the old one, slows guesses, and shuts out the old password and every earlier token, even with a login or another change under way, after a crash, or with the store full.
 - That hiring, dismissing, and registering a building or a pattern work when they should.
