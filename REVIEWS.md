@@ -28,3 +28,34 @@ All on the built server.
 - Rekeying 10,001 keys with the longest names at 512M, which took 0.3 s.
 - A data file that was cut, emptied, removed, altered by one bit or replaced while in use, a linked data folder, and two servers on one folder.
 - README.md's walk-through.
+
+## 2027-01-07, of b7961c4
+A second look, where the review above didn't go. One more small bug. Nothing broke SPEC.md's three rules on a running register, or showed a building to an outsider. The bug above is still open.
+
+### Bug: a busy owner's new limit is refused when the store is full
+- **Input:** At `STET_MEMORY=512M`, Olga makes 1,000 changes in a day, each with an `Idempotency-Key`, as in asking for 1,000 keys. Another customer then fills the store, with about 300,000 requests for the longest names. Olga sends `PUT /patterns/A/limit` with `{"limit": 0}` and a new `Idempotency-Key`.
+- **The right answer:** 200, with the limit at 0. NOTES.md says that an owner can still lower a limit when the store is full. Its only exceptions are an account with 100,000 such changes, and a reserve that the shop's own changes have used up. Neither applied, and another owner's new limit got 200 at the same point.
+- **What it did:** 507 "there's no room to save it". The old limit stood, and a locksmith's issue straight afterwards got 201. Her 1,000th change got 200, and so did the refused one without the header, but nothing tells her to try that. Removing a signatory still worked, until 3,000 strangers' accounts had logged in about 50,000 times. It then got 507 with the header too, though the shop had made no change since the store filled.
+
+### For the owner to decide
+These are in addition to the nine above. NOTES.md names the rules behind the first six. Each was tried.
+1. **A building can't change hands, even if its owner forgets their password.** Not even the manager can remove its signatories or lower its limits. Registering it again doesn't help, since its pattern gets `pattern_taken`, and can't be removed once it has had a key. So the old signatories go on approving, and a seller keeps control of the keys.
+2. **A return that's recorded against the wrong serial number can't be taken back.** The key still opens the door, but it leaves the holdings, and its place went to another key. It can't be reported lost, or issued again under its number. NOTES.md's cure, to take it back and issue another, needs the key in hand.
+3. **Someone who has left can still be issued a key.** Hana handed in her old key after a rekeying, and both lists of holdings were empty for her. Her replacement's request was still approved, and its issue got 201. README.md's advice for "before someone leaves" doesn't mention the open requests, and that list ignores `?holder=`.
+4. **A thief's approvals outlast a change of password.** One that was given with a signatory's earlier token was issued afterwards. The owner has to remove the signatory and appoint them again, and README.md doesn't say so.
+5. **One signatory can stop a building's requests, even after being removed.** Filling its quota of 10,000 took four seconds. The owner then got `too_many_requests`, and can only withdraw them one at a time. A signatory can also delete a request that another approved, and the register keeps no record of it.
+6. **Names that look the same can be two holders.** With "José" typed with é on the old pattern, and with e and an accent on the new one, a retirement asked for a key that he already had. Issuing it under the other spelling got `wrong_holder`.
+7. **Going back to a copy of the data frees the later serial numbers.** A number that was issued after the copy was made went to a second key, on the approval of a signatory who had since been removed. No server could know, but README.md doesn't tell the shop what to enter again after a restore.
+
+### What was tried
+All on the built server.
+- Data from four older builds (7436a2e, 7401ebc, bd39606 and cdf7024), after a kill and after a clean stop. Lists, tokens and repeats carried over, and rekeying and write-offs worked on it. An older build refuses data that it would lose. Only the first could store a holder's name that looks blank, and a replacement for that holder can be approved but gets 400 at its issue.
+- A building with 300,000 keys out: every page of its holdings, 64 slow searches at once, and kills during and after its retirement, which was saved whole or not at all.
+- Paging through holdings while keys were issued, lost and returned and the server restarted. Nothing was skipped or repeated.
+- Repeats after a dismissal, a rehiring, a removal and a restart, and on joining, logging in, logging out and changing a password.
+- A full store at 128M and 512M. Logging in and out, withdrawing, a loss, a write-off and a return all worked.
+- A disk that refuses writes and then recovers, and 12 stops and copies of the data folder under load. No key that had got 201 was lost.
+- A proxy with forged `X-Forwarded-For`, guesses from 400 addresses, `HOSTS`, odd `MANAGER_` settings, and the quotas of signatories and tokens.
+- Malformed JSON and queries, names whose folded form is far longer, and whether the log shows a password, a token or a holder.
+
+Not tried: a clock that's set back, or a token's or a repeat's expiry.
