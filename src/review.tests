@@ -230,3 +230,60 @@ test "each list's pages are full, though the other's keys lie between their own"
     expect mill.list("holdings?retired=maybe").status() == 400
   })
 }
+
+// ## Checking on a leaver
+
+// MH-A has been retired. Of its keys, Hana's A-1 is written off and her A-2 is returned, and Di
+// holds A-3. Each has an approved request for MH-B. Olga's Shed has a key and a request for Hana.
+fn after_hana_left() -> Site {
+  mill = scenes.mill_house()
+  shed_id = register_building(mill.locksmith, "Shed", "olga").text_at("id")
+  shed = Site { ..mill, id: shed_id, pattern: "SHED-A" }
+  _ = (mill.add_pattern("MH-B"), shed.add_pattern("SHED-A"), shed.appoint("sam"))
+  for code in ["MH-A", "MH-B", "SHED-A"] { expect put_limit(mill.owner, code, 9).status() == 200 }
+  expect shed.issue("S-1", "Hana").status() == 201
+  _ = shed.approved_request("Hana")
+
+  for at, holder in ["Hana", "Hana", "Di"] {
+    expect mill.issue("A-{at + 1}", holder).status() == 201
+  }
+
+  for event in ["lost", "written-off"] {
+    expect send_event(mill.owner, "A-1", event).status() == 200
+  }
+
+  expect mill.rekey("MH-B").int_at("new_requests") == 2
+  expect mill.approve_together(mill.signatory, mill.open_ids()).status() == 204
+  expect send_event(mill.locksmith, "A-2", "returned").status() == 200
+  mill
+}
+
+test "a search finds a leaver's written-off key and open request, which the holdings don't have" {
+  with_server(() => {
+    (mill, olaf) = (after_hana_left(), scenes.sign_up("olaf"))
+    for retired in [false, true] {
+      expect listed(mill.owner, "{mill.path()}/holdings?retired={retired}&holder=hana&") == ""
+    }
+
+    expect listed(mill.owner, "{mill.path()}/keys?holder=hana&") == "A-1 written_off, A-2 returned"
+    for size in [1, 50] {
+      expect mill.every_row("keys?holder=hana", "serial", size) == ["A-1", "A-2"]
+    }
+
+    hers = mill.list("requests?holder=HANA")
+    expect hers.int_at("items.size") == 1
+    expect ["holder", "pattern", "status"].map(field => hers.text_at("items.0.{field}"))
+      == ["Hana", "MH-B", "approved"]
+
+    for (list, rows) in [("keys", 3), ("requests", 2)] {
+      expect mill.list(list).int_at("items.size") == rows
+      expect mill.list("{list}?holder=Nobody").int_at("items.size") == 0
+      for holder in ["hana", "Nobody"] {
+        expect olaf.get("{mill.path()}/{list}?holder={holder}").status() == 404
+      }
+    }
+
+    expect mill.owner.delete("/requests/{hers.text_at("items.0.id")}").status() == 204
+    expect mill.list("requests?holder=HANA").int_at("items.size") == 0
+  })
+}

@@ -91,6 +91,17 @@ pub fn Site.list(self, name: Str) -> Reply { @owner.get("{@path()}/{name}") }
 pub fn Site.appoint(self, name: Str) -> Reply { @owner.put("{@path()}/signatories/{name}", "") }
 pub fn Site.remove(self, name: Str) -> Reply { @owner.delete("{@path()}/signatories/{name}") }
 
+// One field of each row of a list, which is read in pages of `size`. `query` has a ? in it.
+pub fn Site.every_row(self, query: Str, field: Str, size: Int) -> List<Text> {
+  var found = List<Text>(), from = ""
+  loop {
+    page = @list("{query}&limit={size}&from={from}")
+    for at in 0..page.int_at("items.size") { found.push(page.text_at("items.{at}.{field}")) }
+    if page.json_at("next") == "null" { return found }
+    from = page.text_at("next")
+  }
+}
+
 pub fn Site.add_pattern(self, code: Str) -> Reply {
   @locksmith.post("{@path()}/patterns", json.object().put("code", code).finish())
 }
