@@ -287,3 +287,78 @@ test "a search finds a leaver's written-off key and open request, which the hold
     expect mill.list("requests?holder=HANA").int_at("items.size") == 0
   })
 }
+
+// Each row is one person to a search, in each of the ways that their name is stored.
+table Holder | spellings: [Str; 3] {
+  hana       | ["Hana", " HANA", "Ha\u{200b}na"]
+  hana_ito   | ["Hana Ito", "hana\u{a0}ito", "Hana  Ito "]
+  jose       | ["Jos\u{e9} O'Neil", "Jose\u{301} O’Neil", "JOS\u{c9} OʼNEIL"]
+  unaccented | ["Jose O'Neil", "jose o‘neil", "JOSE O'NEIL"]
+}
+
+type Spelling = Int where 0 <= it < 3
+type Fate = pending | approved | withdrawn | held | lost | written_off | returned | destroyed
+data Asked { holder: Holder, spelling: Spelling, fate: Fate, is_elsewhere: Bool }
+type Register = List<Asked> where it.size <= 20
+type SmallPage = Int where 1 <= it <= 3
+
+fn bring_about(site: Site, serial: Str, holder: Str, fate: Fate) {
+  id = ask(site.owner, site.pattern, holder).text_at("id")
+  if fate is :pending { return }
+  expect scenes.send_approval(site.signatory, id).status() == 200
+  if fate is :withdrawn { expect site.owner.delete("/requests/{id}").status() == 204 }
+  if fate is :approved | :withdrawn { return }
+
+  expect scenes.send_issue(site.locksmith, id, serial, holder).status() == 201
+  if fate is :lost | :written_off {
+    expect send_event(site.owner, serial, "lost").status() == 200
+  }
+
+  if fate is :written_off {
+    expect send_event(site.owner, serial, "written-off").status() == 200
+  }
+
+  if fate is :returned | :destroyed {
+    expect send_event(site.locksmith, serial, fate.name).status() == 200
+  }
+}
+
+// Every list that has holders, with the field that tells its rows apart.
+const searchable: List<(Text, Text)> = [
+  ("keys?", "serial"),
+  ("requests?", "id"),
+  ("holdings?retired=false", "serial"),
+  ("holdings?retired=true", "serial"),
+]
+
+test "a search of any list gives all of that holder's rows and nobody else's, in the list's order" (
+  register: Register,
+  is_rekeyed: Bool,
+  typed: Spelling,
+  size: SmallPage,
+) {
+  set_time_limit(120s)
+  with_server(() => {
+    (mill, barn) = (new_site("mill"), new_site("barn"))
+    for site in [mill, barn] { _ = put_limit(site.owner, site.pattern, register.size) }
+    for at, asked in register {
+      site = if asked.is_elsewhere { barn } else { mill }
+      bring_about(site, "S-{at}", asked.holder.spellings[asked.spelling], asked.fate)
+    }
+
+    if is_rekeyed { _ = (mill.add_pattern("NEXT"), mill.rekey("NEXT")) }
+
+    for (list, field) in searchable {
+      (ids, names) = (mill.every_row(list, field, 50), mill.every_row(list, "holder", 50))
+      for holder in Holder.all {
+        var theirs = List<Text>()
+        for at, name in names {
+          if holder.spellings.has(name) { theirs.push(ids[at]) }
+        }
+
+        search = "{list}&holder={holder.spellings[typed].percent_encode()}"
+        expect mill.every_row(search, field, size) == theirs
+      }
+    }
+  })
+}
