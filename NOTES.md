@@ -20,6 +20,7 @@
 14. Every key that's out is in exactly one of the two lists of holdings. A key is out if it's held or lost, and not once it's written off.
 15. Only a building's owner writes off its keys, and only ones that were reported lost.
 16. A key that's written off keeps its whole record, which shows who wrote it off and when.
+17. A search of a building's keys or open requests by holder gives all of that holder's, and nobody else's.
 
 ## Other rules
 - A building is one set of locks. Register a wing that needs its own signatories as a building.
@@ -39,7 +40,7 @@
 - An approval doesn't reserve a place, and doesn't expire. A request that's approved can't be approved again unless that has lapsed.
 - An approval that has lapsed never comes back, even if its signatory is appointed again. The request needs a new one.
 - A destroyed key doesn't count against the limit, and a lost one does until it's returned, even if it's written off. It can't be recorded as destroyed before that, so one that's never found takes a place for good.
-- A lost key can be written off whether or not its pattern is retired. That changes no request, and can't be undone. A search of the holdings then no longer finds the key, though it may still open a door.
+- A lost key can be written off whether or not its pattern is retired. That changes no request, and can't be undone. A search of the building's keys still finds it, though one of the holdings doesn't.
 - An owner may set a limit below the number of keys that count against it. No more are issued until there's room.
 - Removing a signatory doesn't affect the keys that were already issued on their approval.
 - An owner isn't a signatory unless they appoint themselves. One person may ask for, approve and issue a key if they have each of those rights.

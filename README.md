@@ -113,7 +113,7 @@ Bodies are JSON. Send the token from `/join` or `/login` as `Authorization: Bear
 | `GET /buildings/:id/patterns` | its people | Lists each `limit`, how many keys are out, as `unreturned`, and any `replacement` and `retired` |
 | `POST /requests` `{pattern, holder}` | its people | Asks for one copy |
 | `GET /requests/:id` | its people | Shows if it's `pending`, `approved`, `lapsed` or `issued` |
-| `GET /buildings/:id/requests` | its people | Lists the requests that have no key yet |
+| `GET /buildings/:id/requests` | its people | Lists the requests that have no key yet. `?holder=` picks one holder |
 | `POST /requests/:id/approve` | signatory | Approves it |
 | `POST /buildings/:id/approve` `{requests}` | signatory | Approves 1 to 200 different requests, or none, with the refusal of the first that can't be |
 | `DELETE /requests/:id` | its people | Withdraws or declines it |
@@ -123,11 +123,13 @@ Bodies are JSON. Send the token from `/join` or `/login` as `Authorization: Bear
 | `POST /keys/:serial/written-off` | owner | Writes off a lost key, which is then no longer out but still takes its place |
 | `POST /keys/:serial/returned`, `/destroyed` | locksmith | Records that, which frees its place |
 | `GET /buildings/:id/holdings` | its people | Lists the held and lost keys that open a door, by holder, or with `?retired=true` those of retired patterns. `?holder=` picks one holder |
-| `GET /buildings/:id/keys` | its people | Lists every key that was ever issued |
+| `GET /buildings/:id/keys` | its people | Lists every key that was ever issued. `?holder=` picks one holder |
 
 A list is `{"items": […], "next": …}`. Pass `next` as `?from=` for the following page, and `?limit=` for up to 200 items in place of 50.
 
-A search by `?holder=` ignores case, spacing and invisible characters, and takes ’, ‘ and ʼ for the plain apostrophe. Accents and other punctuation still count, so "Jose" doesn't find "José", nor "ONeil" "O'Neil". Before someone leaves, also read the unfiltered lists, `GET /buildings/:id/holdings` with and without `?retired=true`, which between them have every key that's out. One that's written off is listed only by `GET /buildings/:id/keys`.
+A search by `?holder=` ignores case, spacing and invisible characters, and takes ’, ‘ and ʼ for the plain apostrophe. Accents and other punctuation still count, so "Jose" doesn't find "José", nor "ONeil" "O'Neil".
+
+**When someone leaves,** search both `GET /buildings/:id/keys?holder=` and `GET /buildings/:id/requests?holder=`, and withdraw any open requests, or they can still be issued. The holdings aren't enough, since they have no requests, and no written-off key, which may still open a door. If the name may have been spelled another way, read the unfiltered lists too.
 
 A refusal is `{"error": CODE, "message": …}`. An issue is refused with 409 and `already_issued`, `not_approved`, `approval_lapsed`, `wrong_holder`, `serial_taken` or `limit_reached`, checked in that order. To retry a change to the register safely, send it with the same `Idempotency-Key` header.
 
@@ -162,6 +164,7 @@ These are proved of the function that does each route's work. That the route cal
 - **A signatory's removal, a new limit and a cancelled order ask the store to save them even if it's full.** That it then does is only tested, by filling the built server's memory (test/full.stet). A disk that refuses every write refuses these too.
 - **An outsider gets 404** (src/privacy.stet). Someone who has no part in a building gets the same 404 as for a record that doesn't exist, if they name it or one of its patterns, requests or keys in a path, or send `POST /requests` for one of its patterns. If they name its pattern as a replacement in their own building, or its request in a list to approve there, it's proved that they're refused, but only tested that they get that 404. Nothing is proved about timing.
 - **A building's lists** of signatories, patterns, requests and issued keys have no other building's rows.
+- **A search of a building's keys or open requests** has no other holder's rows. Which names are one holder's is only tested, and so is that the search leaves none of their rows out, though that's proved of the indexes that it's read from.
 - **No key is in both lists of holdings.** The retired list has only retired patterns' keys, and the other has none of them. That they show every key that's out, and none that isn't, is only tested, though it's proved of the index that they're read from.
 
 These rules are proved only because the code checks for them on every call, and would answer 500 if the check failed:

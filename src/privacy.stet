@@ -8,7 +8,7 @@ import ./buildings
 import ./issuing
 import ./keys { Event }
 import ./marking { Marking }
-import ./paging { Wanted }
+import ./paging { ByHolder, Wanted }
 import ./patterns
 import ./rekeying
 import ./requests
@@ -22,9 +22,9 @@ pub type Read =
   | building(Text)
   | signatories(Text, Wanted)
   | patterns(Text, Wanted)
-  | requests(Text, Wanted)
+  | requests(Text, ByHolder)
   | holdings(Text, Search)
-  | history(Text, Wanted)
+  | history(Text, ByHolder)
   | request(Text)
   | key(Marking)
 

@@ -9,7 +9,9 @@ import ./accounts
 import ./marking { Marking }
 import ./paging { Page }
 import ./patterns
-import ./state { Approval, database, KeyRequest, Name, Stamp, State, VisibleName }
+import ./state {
+  Approval, database, holder_key, is_sought, KeyRequest, Name, Stamp, State, VisibleName,
+}
 
 pub const max_open_per_building = 10_000
 
@@ -119,7 +121,7 @@ fn list_open(
   caller: SignedIn<Text>,
   request: Request,
   id: Str,
-  wanted: paging.Wanted,
+  wanted: paging.ByHolder,
 ) -> Page<RequestResponse> {
   database.read(request, state => page(state, caller, id, wanted))
 }
@@ -128,15 +130,37 @@ pub fn page(
   state: State,
   caller: SignedIn<Text>,
   building: Str,
-  wanted: paging.Wanted,
+  wanted: paging.ByHolder,
 ) -> Page<RequestResponse> {
   claim if succeeds {
-    every item in result.items { item.building == building }
+    every item in result.items {
+      item.building == building and is_sought(item.holder, wanted.holder)
+    }
   }
 
   access.permit_read(state, caller, building)
   rows = state.requests.all_with_key(it => it.open, building)
-  paging.of(rows.page(wanted.from, wanted.limit, (key, asked) => response_for(state, key, asked)))
+
+  // The quota keeps this walk short, and an index of holders would make every request larger.
+  sought = wanted.holder.map(name => holder_key(name))
+  found = rows.page<(Text, KeyRequest)>(
+    wanted.from,
+    wanted.limit,
+    (id, asked) => if_sought(id, asked, sought),
+  )
+
+  prove every row in found.items { row.1.building == building }
+  prove every row in found.items { is_sought(row.1.holder, wanted.holder) }
+  Page { items: found.items.map(((id, asked)) => response_for(state, id, asked)), next: found.next }
+}
+
+// A proof can follow `holder_key` inside a page only from a function whose result is optional.
+fn if_sought(id: Str, asked: KeyRequest, sought: Text?) -> (Text, KeyRequest)? {
+  claim if result is some(row) {
+    row.1 == asked and (sought is none or sought == holder_key(asked.holder))
+  }
+
+  if sought is none or sought == holder_key(asked.holder) { (id, asked) } else { none }
 }
 
 fn approve(caller: SignedIn<Text>, request: Request, id: Str) -> Response {

@@ -6,7 +6,7 @@ import ./access
 import ./keys { KeyResponse }
 import ./marking { Marking }
 import ./paging { Page, PageSize }
-import ./state { database, holder_key, Key, Name, State }
+import ./state { database, holder_key, is_sought, Key, Name, State }
 
 pub fn add_routes(edit router: http.Router<Text>) {
   router.read("GET /buildings/:id/holdings", list_holdings)
@@ -77,7 +77,7 @@ fn list_history(
   caller: SignedIn<Text>,
   request: Request,
   id: Str,
-  wanted: paging.Wanted,
+  wanted: paging.ByHolder,
 ) -> Page<KeyResponse> {
   database.read(request, state => history_page(state, caller, id, wanted))
 }
@@ -86,14 +86,21 @@ pub fn history_page(
   state: State,
   caller: SignedIn<Text>,
   building: Str,
-  wanted: paging.Wanted,
+  wanted: paging.ByHolder,
 ) -> Page<KeyResponse> {
   claim if succeeds {
-    every item in result.items { item.building == building }
+    every item in result.items {
+      item.building == building and is_sought(item.holder, wanted.holder)
+    }
   }
 
   access.permit_read(state, caller, building)
-  rows = state.keys.all_with_key(it => it.building, building)
+  rows = if wanted.holder is some(holder) {
+    state.keys.all_with_key(it => it.holder, (building, holder_key(holder)))
+  } else {
+    state.keys.all_with_key(it => it.building, building)
+  }
+
   responses_for(state, rows.page(wanted.from, wanted.limit, (serial, key) => (serial, key)))
 }
 

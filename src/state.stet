@@ -148,8 +148,14 @@ pub fn holder_key(holder: Str) -> Text {
   unicode.nfc(folded.replace("ı", "i").replace("i{dot_above}", "i"))
 }
 
+// Whether a search for `wanted` should give a row of `holder`'s. None asks for everyone's.
+pub spec fn is_sought(holder: Str, wanted: Name?) -> Bool {
+  if wanted is some(name) { holder_key(holder) == holder_key(name) }
+}
+
 pub data KeyIndexes {
   building: store.Index<Text>,
+  holder: store.Index<(Text, Text)>,  // with the building first
   pattern: store.Index<Text>,
   unreturned: store.Index<Text>,        // by pattern
   written_off: store.Index<Text>,       // those of them that aren't out, by pattern
@@ -184,12 +190,20 @@ pub KeyIndexes is store.Indexes<Marking, Key> {
             and key.destroyed is none))
     }
 
+    // A search of a building's keys is read from this one, so it has to have them all.
+    claim every entry: (Text, Text) {
+      @holder.has(entry)
+        == ((old @holder).has(entry) or entry == (key.building, holder_key(key.holder)))
+    }
+
+    held_by = (key.building, holder_key(key.holder))
     @building.add(key.building)
+    @holder.add(held_by)
     @pattern.add(key.pattern)
     match key.status() {
       :held | :lost => {
         @unreturned.add(key.pattern)
-        @holdings.add((key.building, holder_key(key.holder)))
+        @holdings.add(held_by)
       }
       // It may still open a door, so it keeps its place under the limit.
       :written_off => {
