@@ -1,5 +1,5 @@
 import server/scenarios { wait }
-import ./scenes { new_site, refusal, sign_up, with_server }
+import ./scenes { mill_house, new_site, put_limit, refusal, sign_up, with_server }
 
 with scenarios
 
@@ -48,5 +48,23 @@ test "a building has up to 1,000 signatories" {
     }
 
     expect refusal(mill.appoint("mill-owner")) == "409 too_many_signatories"
+  })
+}
+
+test "a repeated limit or removal gets its first reply, and doesn't undo what came after" {
+  with_server(() => {
+    mill = mill_house()
+    _ = put_limit(mill.owner, "MH-A", 9)
+    owner = List.filled_by(3, at => mill.owner.with_header("idempotency-key", "key-{at}"))
+    first = put_limit(owner[0], "MH-A", 5)
+    expect first.int_at("limit") == 5 and put_limit(owner[1], "MH-A", 0).status() == 200
+    repeat = put_limit(owner[0], "MH-A", 5)
+    expect repeat.status() == 200 and repeat.body == first.body
+    expect mill.list("patterns").int_at("items.0.limit") == 0
+
+    sam = "{mill.path()}/signatories/sam"
+    expect owner[2].delete(sam).status() == 204 and mill.appoint("sam").status() == 204
+    expect owner[2].delete(sam).status() == 204
+    expect mill.list("signatories").text_at("items.0.name") == "sam"
   })
 }

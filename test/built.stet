@@ -3,6 +3,7 @@
 import exec
 import json { Json }
 import settings
+import tasks
 import web
 
 data Login is Json { name: Text, password: Text }
@@ -52,6 +53,33 @@ pub fn status_of(
 
   request = web.Request { method, headers, body: :bytes("application/json", body) }
   api.send(path, request).status() else panic("a request got no answer")
+}
+
+// Returns its id.
+pub fn add_building(shop: web.Client, owner: Str, pattern: Str) -> Text {
+  new_building = json.object().put("name", "Mill").put("owner", owner).finish()
+  id = shop.post_json<Made>("/buildings", new_building).id
+  new_pattern = json.object().put("code", pattern).finish()
+  ensure(status_of(shop, "POST", "/buildings/{id}/patterns", new_pattern) == 201, "no pattern")
+  id
+}
+
+// The customer called `name` asks for keys until a hundred in a row are refused. One building's
+// quota is too small for that.
+pub fn fill_store(shop: web.Client, client: web.Client, name: Str) {
+  patterns = List.filled_by(12, at => "FILLER-{at}")
+  for pattern in patterns { _ = add_building(shop, name, pattern) }
+  for pattern in patterns {
+    request = json.object().put("pattern", pattern).put("holder", "𠮷".repeat(200)).finish()
+    for _ in 0..100 {
+      statuses =
+        tasks.map_index(100, max_tasks: 16, _ => status_of(client, "POST", "/requests", request))
+      ensure(statuses.all(status => status is 201 | 507), "a request failed")
+      if statuses.all(status => status == 507) { return }
+    }
+  }
+
+  panic("the store never filled")
 }
 
 pub fn ensure(holds: Bool, problem: Literal) {

@@ -1,33 +1,7 @@
 // An owner and the manager can still stop keys from being issued once the store is full. A scene
 // can't show that: it has no memory limit, and its full disk refuses every write.
 import exec
-import json
-import tasks
-import web
-import ./built { ensure, Made, sign_in, start, status_of }
-
-// Olga owns it. Returns its id.
-fn add_building(shop: web.Client, pattern: Str) -> Text {
-  id = shop.post_json<Made>("/buildings", `{"name":"Mill","owner":"olga"}`).id
-  new_pattern = json.object().put("code", pattern).finish()
-  ensure(status_of(shop, "POST", "/buildings/{id}/patterns", new_pattern) == 201, "no pattern")
-  id
-}
-
-// Asks for keys until a hundred in a row are refused. One building's quota is too small for that.
-fn fill_store(client: web.Client, patterns: [Str]) {
-  for pattern in patterns {
-    request = json.object().put("pattern", pattern).put("holder", "𠮷".repeat(200)).finish()
-    for _ in 0..100 {
-      statuses =
-        tasks.map_index(100, max_tasks: 16, _ => status_of(client, "POST", "/requests", request))
-      ensure(statuses.all(status => status is 201 | 507), "a request failed")
-      if statuses.all(status => status == 507) { return }
-    }
-  }
-
-  panic("the store never filled")
-}
+import ./built { add_building, ensure, fill_store, sign_in, start, status_of }
 
 fn main() {
   // With under 112M, the library keeps no memory for checking a password.
@@ -36,15 +10,13 @@ fn main() {
   var owner = sign_in("/join", "olga")
   (signatory, locksmith) = (sign_in("/join", "sam"), sign_in("/join", "lou"))
   ensure(status_of(shop, "PUT", "/locksmiths/lou") == 204, "no locksmith")
-  mill = add_building(shop, "A")
+  mill = add_building(shop, "olga", "A")
   ensure(status_of(owner, "PUT", "/patterns/A/limit", `{"limit":2}`) == 200, "no limit")
   ensure(status_of(owner, "PUT", "/buildings/{mill}/signatories/sam") == 204, "no signatory")
   ensure(status_of(shop, "POST", "/buildings/{mill}/patterns", `{"code":"Z"}`) == 201, "no pattern")
   ensure(status_of(owner, "PUT", "/patterns/A/replacement", `{"code":"Z"}`) == 200, "no order")
 
-  fillers: List<Str> = ["B", "C", "D", "E", "F", "G", "H", "I", "J", "K", "L", "M"]
-  for pattern in fillers { _ = add_building(shop, pattern) }
-  fill_store(owner, fillers)
+  fill_store(shop, owner, "olga")
   owner = sign_in("/login", "olga")  // A token lasts 30 days, so hers may well have ended.
 
   // The idempotency key is stored, so even a change that adds no row needs room.
