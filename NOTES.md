@@ -21,6 +21,7 @@
 15. Only a building's owner writes off its keys, and only ones that were reported lost.
 16. A key that's written off keeps its whole record, which shows who wrote it off and when.
 17. A search of a building's keys or open requests by holder gives all of that holder's, and nobody else's.
+18. Lowering a limit, removing a signatory, cancelling an order and dismissing a locksmith never get 507 or 429 just because an `Idempotency-Key` was sent.
 
 ## Other rules
 - A building is one set of locks. Register a wing that needs its own signatories as a building.
@@ -59,4 +60,5 @@
 - A building has at most 1,000 signatories, and 10,000 requests that have no key yet. A retirement counts those that it would leave, after its withdrawals.
 - A building has no daily allowance of changes, since that would refuse a large building's busiest day. The reply to each change with an `Idempotency-Key` is kept in memory for a day, at up to 2 KB, and for up to 100,000 changes an account. So a building's people can fill the store, and then no customer can ask for a key for up to a day. With 128M of memory one account can do that alone, so allow at least 512M, where it takes several.
 - When the store's memory is full, a change that adds data gets 507, as a report of a loss may. An owner can still log in, change their password, remove a signatory, lower a limit or cancel an order, and the manager can dismiss a locksmith.
-- The shop's own changes go on a little longer, and can use up the reserve for those. Then a signatory's removal, a limit, a cancellation or a dismissal has to be sent without an `Idempotency-Key`, and a customer's login gets 507, until `STET_MEMORY` is raised.
+- The shop's own changes go on a little longer, and can use up the reserve for those. Then a customer's login gets 507, until `STET_MEMORY` is raised.
+- Where its `Idempotency-Key` can't be remembered, setting a limit to what it already is counts as lowering it. Raising it gets the 507 or 429, so that a late repeat can't undo a lower limit while there's no room.

@@ -133,6 +133,8 @@ A search by `?holder=` ignores case, spacing and invisible characters, and takes
 
 A refusal is `{"error": CODE, "message": …}`. An issue is refused with 409 and `already_issued`, `not_approved`, `approval_lapsed`, `wrong_holder`, `serial_taken` or `limit_reached`, checked in that order. To retry a change to the register safely, send it with the same `Idempotency-Key` header.
 
+There may be no room to remember that key, if the store is full or the account has sent 100,000 in a day. Most changes then get 507 or 429. But lowering a limit, removing a signatory, cancelling an order and dismissing a locksmith are made anyway, and **a repeat is then a new change.** So it would remove a signatory who had been appointed again in between.
+
 ## What's proved, and what's tested
 
 These are proved of every change that any route makes, and checked again as each is saved (src/rules.stet):
@@ -161,7 +163,7 @@ These are proved of the function that does each route's work. That the route cal
 - **An order, or its cancellation,** that meets its conditions isn't refused, and changes no other pattern and nothing else about its own.
 - **A retirement** that a locksmith makes on a standing order, with neither pattern retired, can be refused only as `too_many_requests`. It stamps that pattern, changes no limit, leaves it no open request, and keeps every other request as it was. Who gets a new request, and how many are too many, are only tested. Just the step that subtracts what each holder already has is proved.
 - **Approving together** isn't refused if the caller signs for the building, and each request is a different one of the building's that could be approved alone. Each then has the caller's approval, and no other request has changed. Which refusal is sent, and that it saves nothing, are only tested.
-- **A signatory's removal, a new limit and a cancelled order ask the store to save them even if it's full.** That it then does is only tested, by filling the built server's memory (test/full.stet). A disk that refuses every write refuses these too.
+- **A signatory's removal, a new limit and a cancelled order ask the store to save them even if it's full.** That it then does is only tested, by filling the built server's memory (test/full.stet), and so is that these and a dismissal go through when their `Idempotency-Key` can't be remembered (test/stops.stet). A disk that refuses every write refuses these too.
 - **An outsider gets 404** (src/privacy.stet). Someone who has no part in a building gets the same 404 as for a record that doesn't exist, if they name it or one of its patterns, requests or keys in a path, or send `POST /requests` for one of its patterns. If they name its pattern as a replacement in their own building, or its request in a list to approve there, it's proved that they're refused, but only tested that they get that 404. Nothing is proved about timing.
 - **A building's lists** of signatories, patterns, requests and issued keys have no other building's rows.
 - **A search of a building's keys or open requests** has no other holder's rows. Which names are one holder's is only tested, and so is that the search leaves none of their rows out, though that's proved of the indexes that it's read from.
@@ -179,7 +181,7 @@ The proofs trust the server library for sign-in, for its tables and their saving
 - Locksmiths who work at once; a removal, a dismissal or a lowered limit during an issue; the removal of a pattern or a building as something is added to it; a retirement during an issue, another retirement or a change to its order; a write-off during the key's return or another write-off; and crashes, power cuts and a full disk.
 - That the replies about someone's own building don't depend on another's keys, as through a count or an order. The tests compare what's sent, with and without a secret, to another building's people, a removed signatory, a dismissed locksmith and a caller who isn't signed in.
 - Who may see `GET /buildings` and `GET /accounts`, and that the `/me` lists have only the caller's own buildings.
-- That a change sent again under the same `Idempotency-Key` isn't made twice, and that someone who has lost their part can't have an old reply sent again. The library remembers each one for a day, and after that a repeat is a new change.
+- That a change sent again under the same `Idempotency-Key` isn't made twice, and that someone who has lost their part can't have an old reply sent again. The library remembers each one for a day if it has room, and after that a repeat is a new change.
 - Signing in, that logging out ends a token, and that whoever can join can be given each part.
 - Changing a password, which the library does: that it takes the old one, slows guesses, and shuts out the old password and every earlier token, even with a login or another change under way, after a crash, or with the store full.
 - That hiring, dismissing, and registering a building or a pattern work when they should.

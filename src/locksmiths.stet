@@ -7,6 +7,7 @@ import ./access
 import ./accounts
 import ./paging { Page }
 import ./state { database, locksmith_role, manager_role }
+import ./stopping
 
 pub fn add_routes(edit router: http.Router<Text>) {
   router.read("GET /accounts", list)
@@ -45,9 +46,14 @@ fn dismiss(caller: Staff<Text>, request: Request, name: Str) -> Response {
 
 fn set_role(caller: Staff<Text>, request: Request, name: Str, role: BelowManager) -> Response {
   access.permit_manager(caller)
-  database.write(request, caller, (_, tx) => {
-    person = accounts.person_named(tx, name)
-    members.set_role(edit tx, person.id, role, members.as_staff(caller), database)
-    http.empty(204)
-  })
+  stopping.write(
+    request,
+    caller,
+    _ => role < locksmith_role,
+    (_, tx) => {
+      person = accounts.person_named(tx, name)
+      members.set_role(edit tx, person.id, role, members.as_staff(caller), database)
+      http.empty(204)
+    },
+  )
 }

@@ -9,6 +9,7 @@ import ./access
 import ./marking { Marking }
 import ./paging { Page }
 import ./state { CopyLimit, database, locksmith_role, Pattern, Stamp, State }
+import ./stopping
 
 pub fn add_routes(edit router: http.Router<Text>) {
   router.write("POST /buildings/:id/patterns", register)
@@ -90,12 +91,22 @@ pub fn page(
 
 data NewLimit is Json { limit: CopyLimit }
 
+// A higher limit has to be remembered, or its late repeat could undo a lower one.
 fn set_limit(caller: SignedIn<Text>, request: Request, code: Str, new: NewLimit) -> Response {
   marked = marking.in_path(code)
-  database.write(request, caller, (state, tx) => {
-    pattern = change_limit(edit state, edit tx, marked, new.limit)
-    http.json_of(200, response_for(state, marked, pattern))
-  })
+  stopping.write(
+    request,
+    caller,
+    state => not is_raise(state, marked, new.limit),
+    (state, tx) => {
+      pattern = change_limit(edit state, edit tx, marked, new.limit)
+      http.json_of(200, response_for(state, marked, pattern))
+    },
+  )
+}
+
+fn is_raise(state: State, code: Marking, limit: CopyLimit) -> Bool {
+  state.patterns.get(code) is some(pattern) and limit > pattern.limit
 }
 
 // The limit may go below the number of keys that count against it, which stops any more until

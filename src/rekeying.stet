@@ -12,6 +12,7 @@ import ./marking { Marking }
 import ./patterns { PatternResponse }
 import ./requests
 import ./state { database, KeyRequest, locksmith_role, Name, Pattern, State }
+import ./stopping
 
 pub fn add_routes(edit router: http.Router<Text>) {
   router.write("PUT /patterns/:code/replacement", order)
@@ -67,10 +68,15 @@ pub fn place_order(edit state: State, tx: Tx, code: Marking, replacement: Markin
 
 fn cancel(caller: SignedIn<Text>, request: Request, code: Str) -> Response {
   marked = marking.in_path(code)
-  database.write(request, caller, (state, tx) => {
-    cancel_order(edit state, edit tx, marked)
-    http.empty(204)
-  })
+  stopping.write(
+    request,
+    caller,
+    _ => true,
+    (state, tx) => {
+      cancel_order(edit state, edit tx, marked)
+      http.empty(204)
+    },
+  )
 }
 
 // A full store mustn't leave an order standing, since a locksmith could still carry it out.

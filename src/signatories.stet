@@ -8,6 +8,7 @@ import ./access
 import ./accounts
 import ./paging { Page }
 import ./state { Appointment, database, State }
+import ./stopping
 
 const max_per_building = 1_000
 
@@ -92,7 +93,12 @@ pub fn begin_appointment(edit state: State, edit tx: Tx, building: Str, name: St
 }
 
 fn remove(caller: SignedIn<Text>, request: Request, id: Str, name: Str) -> Response {
-  database.write(request, caller, (state, tx) => end_appointment(edit state, edit tx, id, name))
+  stopping.write(
+    request,
+    caller,
+    _ => true,
+    (state, tx) => end_appointment(edit state, edit tx, id, name),
+  )
 }
 
 // A name that isn't a signatory's is refused, so that a slip can't look like a removal.

@@ -68,3 +68,17 @@ test "a repeated limit or removal gets its first reply, and doesn't undo what ca
     expect mill.list("signatories").text_at("items.0.name") == "sam"
   })
 }
+
+test "whatever fails, a removal that was acknowledged is kept, and a retry finishes any other" {
+  with_server(() => {
+    mill = mill_house()
+    (owner, sam) =
+      (mill.owner.with_header("idempotency-key", "once"), "{mill.path()}/signatories/sam")
+    reply = simulate(() => owner.delete(sam))
+    if reply.end is not :status(204) and mill.signatory.get(mill.path()).status() == 200 {
+      expect owner.delete(sam).status() == 204
+    }
+
+    expect mill.signatory.get(mill.path()).status() == 404
+  })
+}
