@@ -214,6 +214,18 @@ fn outcome(reply: scenarios.Reply) -> Text {
   if reply.status() < 300 { "ok" } else { refusal(reply) }
 }
 
+// What a reply shows of a pattern has to account for every place that's taken. `at` is where it is.
+fn Model.expect_counts(self, code: Code, reply: scenarios.Reply, at: Str = "") {
+  (out, written_off) = (reply.int_at("{at}unreturned"), reply.int_at("{at}written_off"))
+  expect out == @out(code) and out + written_off == @places_taken(code)
+}
+
+// The outcome of a change that answers with its pattern.
+fn Model.outcome_for(self, code: Code, reply: scenarios.Reply) -> Text {
+  if reply.status() < 300 { @expect_counts(code, reply) }
+  outcome(reply)
+}
+
 fn compare(steps: [Step]) {
   mill = new_site("mill")
   signers = [sign_up("sue"), sign_up("tom")]
@@ -263,24 +275,27 @@ fn compare(steps: [Step]) {
         expect outcome(put_limit(mill.owner, code.name, limit)) == reason
       }
       :set_limit(code, limit) => {
-        expect put_limit(mill.owner, code.name, limit).int_at("unreturned") == model.out(code)
+        expect model.outcome_for(code, put_limit(mill.owner, code.name, limit)) == "ok"
         model.limits[code] = limit
       }
       :add_pattern(code) => {
-        expect outcome(mill.add_pattern(code.name)) == model.add_pattern(code)
+        expect model.outcome_for(code, mill.add_pattern(code.name)) == model.add_pattern(code)
       }
       :remove_pattern(code) => {
         expect outcome(mill.locksmith.delete("/patterns/{code.name}")) == model.remove_pattern(code)
       }
       :replace(code) => {
-        expect outcome(put_order(mill.owner, code.name, code.other().name)) == model.replace(code)
+        expect model.outcome_for(code, put_order(mill.owner, code.name, code.other().name))
+          == model.replace(code)
       }
       :cancel(code) => {
         expect outcome(delete_order(mill.owner, code.name)) == model.cancel(code)
       }
       :retire(code) => {
-        expect outcome(send_retirement(mill.locksmith, code.name, code.other().name))
-          == model.retire(code)
+        expect model.outcome_for(
+          code,
+          send_retirement(mill.locksmith, code.name, code.other().name),
+        ) == model.retire(code)
         model.take_ids(mill)
       }
       :approve_all(signer) => if not model.waiting.is_empty() {
@@ -298,6 +313,13 @@ fn compare(steps: [Step]) {
       codes = Code.all.filter(code => model.retired.has(code) == is_retired)
       expect mill.list("holdings?retired={is_retired}").int_at("items.size")
         == codes.sum(code => model.out(code))
+    }
+
+    patterns = mill.list("patterns")
+    for at in 0..patterns.int_at("items.size") {
+      if Code.from_name(patterns.text_at("items.{at}.code").lower_ascii()) is some(code) {
+        model.expect_counts(code, patterns, "items.{at}.")
+      }
     }
   }
 
