@@ -1,8 +1,5 @@
 # Notes
 
-## Open question
-- **Should writing off a lost key free its place under the copy limit?** It doesn't. The write-off ticket says that the key "no longer counts as out", but doesn't mention the limit, and SPEC.md says that "every unreturned key counts against the limit, including one reported lost". The key may still open the door. So it leaves the holdings and its pattern's `unreturned`, but keeps its place until it's returned, and an issue can get 409 `limit_reached` while `unreturned` is below `limit`. An owner who wants another copy raises the limit. A retired pattern gets no keys, so it makes no difference there.
-
 ## Rules that must always hold
 1. No key is issued unless its approver is still a signatory of that building at that moment, and has been ever since they approved.
 2. One approval gets one key, of the pattern and for the holder that were approved.
@@ -22,6 +19,7 @@
 16. A key that's written off keeps its whole record, which shows who wrote it off and when.
 17. A search of a building's keys or open requests by holder gives all of that holder's, and nobody else's.
 18. Lowering a limit, removing a signatory, cancelling an order and dismissing a locksmith never get 507 or 429 just because an `Idempotency-Key` was sent.
+19. A pattern's `unreturned` and `written_off` add up to the number of keys that count against its limit.
 
 ## Other rules
 - A building is one set of locks. Register a wing that needs its own signatories as a building.

@@ -81,7 +81,7 @@ call $olga GET "/buildings/$mill/holdings?retired=true"
 
 The key's `status` is then `written_off`, and it has a stamp of that name. It's no longer out, so it leaves the holdings and its pattern's `unreturned`. A key that isn't lost gets 409 `key_is_held`, `key_is_returned`, `key_is_destroyed` or `key_is_written_off`.
 
-**A write-off frees no place under the copy limit,** since the key may still open the door. So an issue can get `limit_reached` while `unreturned` is below `limit`. To allow another copy, raise the limit.
+**A write-off frees no place under the copy limit,** since the key may still open the door. A pattern shows how many of its keys have that status as `written_off`, and what counts against its `limit` is that plus `unreturned`. To allow another copy, raise the limit.
 
 If the key turns up, a locksmith records its return as usual, and it keeps the stamp. Until then, reporting it lost or recording its destruction gets 409 `key_is_written_off`.
 
@@ -110,7 +110,7 @@ Bodies are JSON. Send the token from `/join` or `/login` as `Authorization: Bear
 | `PUT /patterns/:code/replacement` `{code}` | owner | Orders another of the building's patterns as its replacement |
 | `DELETE /patterns/:code/replacement` | owner | Cancels any order |
 | `POST /patterns/:code/retire` `{replacement}` | locksmith | Retires it for good, and asks for its holders' new keys |
-| `GET /buildings/:id/patterns` | its people | Lists each `limit`, how many keys are out, as `unreturned`, and any `replacement` and `retired` |
+| `GET /buildings/:id/patterns` | its people | Lists each `limit`, how many keys are out, as `unreturned`, how many are `written_off`, and any `replacement` and `retired` |
 | `POST /requests` `{pattern, holder}` | its people | Asks for one copy |
 | `GET /requests/:id` | its people | Shows if it's `pending`, `approved`, `lapsed` or `issued` |
 | `GET /buildings/:id/requests` | its people | Lists the requests that have no key yet. `?holder=` picks one holder |
@@ -167,6 +167,7 @@ These are proved of the function that does each route's work. That the route cal
 - **An outsider gets 404** (src/privacy.stet). Someone who has no part in a building gets the same 404 as for a record that doesn't exist, if they name it or one of its patterns, requests or keys in a path, or send `POST /requests` for one of its patterns. If they name its pattern as a replacement in their own building, or its request in a list to approve there, it's proved that they're refused, but only tested that they get that 404. Nothing is proved about timing.
 - **A building's lists** of signatories, patterns, requests and issued keys have no other building's rows.
 - **A search of a building's keys or open requests** has no other holder's rows. Which names are one holder's is only tested, and so is that the search leaves none of their rows out, though that's proved of the indexes that it's read from.
+- **A pattern's `unreturned` and `written_off`** add up to the number of keys that count against its limit, and `written_off` counts just those that are written off and not yet back.
 - **No key is in both lists of holdings.** The retired list has only retired patterns' keys, and the other has none of them. That they show every key that's out, and none that isn't, is only tested, though it's proved of the index that they're read from.
 
 These rules are proved only because the code checks for them on every call, and would answer 500 if the check failed:
@@ -186,4 +187,4 @@ The proofs trust the server library for sign-in, for its tables and their saving
 - Changing a password, which the library does: that it takes the old one, slows guesses, and shuts out the old password and every earlier token, even with a login or another change under way, after a crash, or with the store full.
 - That hiring, dismissing, and registering a building or a pattern work when they should.
 - That "ab-1" and "AB-1" are one serial number, that a review finds a holder whatever the case, spacing, invisible characters or shape of apostrophe, and that a name that looks blank is refused.
-- The rest of what replies and lists contain, including a pattern's `unreturned`, that a list leaves nothing out and has nothing that was removed, and the quota of signatories. test/run.stet has the built server issue 9,000 keys from 10,000 requests, 64 at a time, and then kills it. test/rekey.stet has it rekey 10,000 holders twice, and write off all of their keys.
+- The rest of what replies and lists contain, that a list leaves nothing out and has nothing that was removed, and the quota of signatories. test/run.stet has the built server issue 9,000 keys from 10,000 requests, 64 at a time, and then kills it. test/rekey.stet has it rekey 10,000 holders twice, and write off all of their keys.

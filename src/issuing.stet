@@ -55,7 +55,10 @@ pub fn issue(edit state: State, tx: Tx, request_id: Str, serial: Marking, holder
 
   pattern = state.patterns.get(asked.pattern) else panic("a request keeps its pattern")
   if state.unreturned_count(asked.pattern) >= pattern.limit {
-    fail error.conflict("This pattern has reached its copy limit.", code: "limit_reached")
+    fail error.conflict(
+      "This pattern has reached its copy limit. Its lost and written-off keys count.",
+      code: "limit_reached",
+    )
   }
 
   key = Key {

@@ -23,14 +23,20 @@ pub data PatternResponse is Json {
   building: Text,
   limit: Int,
   unreturned: Int,
+  written_off: Int,
   replacement: Marking?,
   retired: Stamp?,
 }
 
 pub fn response_for(state: State, code: Str, pattern: Pattern) -> PatternResponse {
+  // The two figures add up to the one that the limit's rule goes by.
+  claim result.unreturned + result.written_off == state.keys.count_by(it => it.unreturned, code)
+  claim result.written_off == state.keys.count_by(it => it.written_off, code)
+
   Pattern { building, limit, replacement, retired } = pattern
-  unreturned = state.out_count(code)
-  PatternResponse { code, building, limit, unreturned, replacement, retired }
+  written_off = state.written_off_count(code)
+  unreturned = state.unreturned_count(code) - written_off
+  PatternResponse { code, building, limit, unreturned, written_off, replacement, retired }
 }
 
 pub fn refuse_if_retired(pattern: Pattern) {

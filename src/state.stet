@@ -236,9 +236,9 @@ pub fn State.unreturned_count(self, pattern: Str) -> Int {
   @keys.count_by(it => it.unreturned, pattern)
 }
 
-// How many of those are out, which is what a pattern shows as `unreturned`.
-pub fn State.out_count(self, pattern: Str) -> Int {
-  @unreturned_count(pattern) - @keys.count_by(it => it.written_off, pattern)
+// How many of those are written off. The rest are out.
+pub fn State.written_off_count(self, pattern: Str) -> Int {
+  @keys.count_by(it => it.written_off, pattern)
 }
 
 // A key has no stamp of its own for this, so a retirement needn't rewrite any key's record.

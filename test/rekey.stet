@@ -9,7 +9,7 @@ data Retired is Json { new_requests: Int }
 data Refusal is Json { error: Text }
 data Listed is Json { id: Text?, holder: Text }
 data Page is Json { items: List<Listed>, next: Text? }
-data Counted is Json { unreturned: Int }
+data Counted is Json { unreturned: Int, written_off: Int }
 data Patterns is Json { items: List<Counted> }
 
 // Olga owns the building, and signs for it.
@@ -136,6 +136,7 @@ fn check_write_offs(tower: Site) {
     patterns.map(pattern => pattern.unreturned) == [0, 0, 0],
     "a written-off key counts as out",
   )
+  ensure(patterns.map(pattern => pattern.written_off) == [0, 10_000, 0], "a write-off isn't shown")
 }
 
 fn main() {
