@@ -31,6 +31,20 @@ test "a locksmith issues one key for an approved request, to its holder" {
   })
 }
 
+test "a key is issued however its holder's accent is typed, under the name that was approved" {
+  with_server(() => {
+    mill = new_site("mill")
+    id = mill.approved_request("Jos\u{e9}")
+    for other in ["Jose", "jos\u{e9}", "Jos\u{e9} "] {
+      expect refusal(send_issue(mill.locksmith, id, "S-1", other)) == "409 wrong_holder"
+    }
+
+    issued = send_issue(mill.locksmith, id, "S-1", "Jose\u{301}")
+    expect issued.status() == 201 and issued.text_at("holder") == "Jos\u{e9}"
+    expect mill.owner.get("/keys/S-1").body == issued.body
+  })
+}
+
 test "a removed signatory's approval gets no key" {
   with_server(() => {
     (mill, barn) = (new_site("mill"), new_site("barn"))

@@ -372,3 +372,15 @@ test "each replacement key needs an approval, room under the limit and a new ser
 fn serials(page: scenarios.Reply) -> List<Text> {
   List.filled_by(page.int_at("items.size"), at => page.text_at("items.{at}.serial"))
 }
+
+test "a holder gets no second key because their accent was typed another way" {
+  (on_replacement, requested) = each(("Jose\u{301}", 0), ("Jose", 1), ("jos\u{e9}", 1))
+  with_server(() => {
+    mill = scenes.mill_house()
+    _ = (mill.add_pattern("MH-B"), put_limit(mill.owner, "MH-B", 9))
+    expect mill.issue("A-1", "Jos\u{e9}").status() == 201
+    expect Site { ..mill, pattern: "MH-B" }.issue("B-1", on_replacement).status() == 201
+    expect mill.rekey("MH-B").int_at("new_requests") == requested
+    expect waiting(mill) == List<Text>.filled(requested, "Jos\u{e9} MH-B pending")
+  })
+}
