@@ -1,8 +1,8 @@
 import tasks
 import server/scenarios
 import ./scenes {
-  ask, log_in, new_locksmith, new_site, put_limit, refusal, send_approval, send_issue, Site,
-  with_server,
+  ask, holder_spellings, log_in, new_locksmith, new_site, put_limit, refusal, send_approval,
+  send_issue, Site, storable_spellings, with_server,
 }
 
 with scenarios
@@ -42,6 +42,28 @@ test "a key is issued however its holder's accent is typed, under the name that 
     issued = send_issue(mill.locksmith, id, "S-1", "Jose\u{301}")
     expect issued.status() == 201 and issued.text_at("holder") == "Jos\u{e9}"
     expect mill.owner.get("/keys/S-1").body == issued.body
+  })
+}
+
+test "a key is issued for any spelling of the approved holder, and for nobody else" {
+  set_time_limit(120s)
+  with_server(() => {
+    mill = new_site("mill")
+    _ = put_limit(mill.owner, mill.pattern, 999)
+    for at, (own_row, approved) in storable_spellings() {
+      id = mill.approved_request(approved)
+      for row, spellings in holder_spellings {
+        if row == own_row { continue }
+        for other in spellings {
+          expect refusal(send_issue(mill.locksmith, id, "S-0", other)) == "409 wrong_holder"
+        }
+      }
+
+      for number, typed in holder_spellings[own_row] {
+        issued = send_issue(mill.locksmith, mill.approved_request(approved), "{at}-{number}", typed)
+        expect issued.status() == 201 and issued.text_at("holder") == approved
+      }
+    }
   })
 }
 

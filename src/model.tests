@@ -40,7 +40,12 @@ fn Code.other(self) -> Code {
 }
 
 // The names differ only in case, so they're two holders to a retirement.
-const holders: List<Text> = ["Hana", "hana"]
+const holders: List<Text> = ["Jos\u{e9}", "jos\u{e9}"]
+
+// The model has one spelling of each, but the server is sent both.
+fn typed(holder: Str, is_apart: Bool) -> Text {
+  if is_apart { holder.replace("\u{e9}", "e\u{301}") } else { holder }
+}
 
 data Waiting {
   id: Text,
@@ -188,7 +193,7 @@ fn Model.retire(edit self, code: Code) -> Text {
 fn Model.take_ids(edit self, site: Site) {
   for id in site.open_ids() {
     if @waiting.any(request => request.id == id) { continue }
-    holder = site.owner.get("/requests/{id}").text_at("holder")
+    holder = site.owner.get("/requests/{id}").text_at("holder").replace("e\u{301}", "\u{e9}")
     at = @waiting.find_where(request => request.id == "" and request.holder == holder)
       else panic("the server made a request that the model didn't")
     @waiting[at].id = id
@@ -242,10 +247,11 @@ fn compare(steps: [Step]) {
       }
       :order(code, signer, serial) => {
         holder = holders[serial % 2]
-        (id, at) = (ask(mill.owner, code.name, holder).text_at("id"), model.waiting.size)
+        (id, at) =
+          (ask(mill.owner, code.name, typed(holder, serial >= 2)).text_at("id"), model.waiting.size)
         model.waiting.push(Waiting { id, code, holder })
         expect outcome(send_approval(signers[Int(signer)], id)) == model.approve(at, signer)
-        expect outcome(send_issue(mill.locksmith, id, "{serial}", holder))
+        expect outcome(send_issue(mill.locksmith, id, "{serial}", typed(holder, signer is :tom)))
           == model.issue(at, serial)
       }
       :approve(signer) => if model.waiting.first()?.id is some(id) {

@@ -384,3 +384,69 @@ test "a holder gets no second key because their accent was typed another way" {
     expect waiting(mill) == List<Text>.filled(requested, "Jos\u{e9} MH-B pending")
   })
 }
+
+// `spelling` picks one of `storable_spellings`.
+data Holding { spelling: Int, is_of_replacement: Bool, is_issued: Bool = false }
+
+// Gives two new patterns of `mill` those keys and requests, and retires one for the other.
+fn expect_replaced(mill: Site, prefix: Str, holdings: [Holding]) {
+  (former, next) = (Site { ..mill, pattern: "{prefix}-A" }, Site { ..mill, pattern: "{prefix}-B" })
+  for code in [former.pattern, next.pattern] {
+    _ = (mill.add_pattern(code), put_limit(mill.owner, code, holdings.size))
+  }
+
+  spellings = scenes.storable_spellings()
+  var lacking = List.filled(scenes.holder_spellings.size, 0), had = Set<Text>()
+  for at, holding in holdings {
+    (row, name) = spellings[holding.spelling]
+    site = if holding.is_of_replacement { next } else { former }
+    made = if holding.is_issued {
+      site.issue("{prefix}-{at}", name)
+    } else {
+      ask(mill.owner, site.pattern, name)
+    }
+
+    expect made.status() == 201
+    lacking[row] += if holding.is_of_replacement { -1 } else { 1 }
+    if not holding.is_of_replacement { _ = had.add(name) }
+  }
+
+  (earlier, history) = (mill.open_ids(), mill.every_row("keys?", "holder", 50))
+  expect former.rekey(next.pattern).status() == 200
+  added = mill.open_ids().filter(id => not earlier.has(id))
+  names = added.map(id => mill.owner.get("/requests/{id}").text_at("holder"))
+  expect names.all(name => had.has(name)) and mill.every_row("keys?", "holder", 50) == history
+  for row, own in scenes.holder_spellings {
+    expect names.count(name => own.has(name)) == max(lacking[row], 0)
+  }
+}
+
+test "a retirement takes two spellings for one holder just if Unicode does" {
+  set_time_limit(120s)
+  count = scenes.storable_spellings().size
+  on_former = each(0..count)
+  with_server(() => {
+    mill = scenes.mill_house()
+    for on_next in 0..count {
+      expect_replaced(mill, "{on_next}", [
+        Holding { spelling: on_former, is_of_replacement: false },
+        Holding { spelling: on_next, is_of_replacement: true },
+      ])
+    }
+  })
+}
+
+// These are the three Josés, the two josés and Jose, so that they often meet.
+type FewSpellings = Int where 0 <= it < 6
+type Drawn = List<(FewSpellings, Bool, Bool)> where it.size <= 30
+
+test "a retirement asks for just what each holder lacks, in a spelling that they had" (
+  drawn: Drawn,
+) {
+  set_time_limit(120s)
+  holdings = drawn.map(((spelling, is_of_replacement, is_issued)) => {
+    Holding { spelling, is_of_replacement, is_issued }
+  })
+
+  with_server(() => expect_replaced(scenes.mill_house(), "X", holdings))
+}

@@ -167,3 +167,33 @@ pub fn Site.issue(self, serial: Str, holder: Str = "Hana") -> Reply {
 pub fn send_event(by: TestClient, serial: Str, event: Str) -> Reply {
   by.post("/keys/{serial}/{event}", "")
 }
+
+// Each row has the spellings of one holder, which Unicode calls canonically equivalent. No two rows
+// are one holder, though some look alike.
+pub const holder_spellings: List<List<Text>> = [
+  ["Jos\u{e9}", "Jose\u{301}", "Jose\u{341}"],
+  ["jos\u{e9}", "jose\u{301}"],
+  ["Jose"],
+  ["Jos\u{e9} "],
+  ["Jos\u{e9}\u{200b}"],
+  ["\u{ff2a}os\u{e9}"],  // a wide J
+  ["\u{c5}sa", "A\u{30a}sa", "\u{212b}sa"],  // the last has an Ångström sign
+  ["L\u{1ec7}", "Le\u{323}\u{302}", "Le\u{302}\u{323}", "L\u{ea}\u{323}"],  // accents in any order
+  ["\u{ae40}", "\u{1100}\u{1175}\u{11b7}"],  // Hangul, whole and in letters
+  // The longest names, whose other spellings have over 200 characters.
+  ["\u{1f82}".repeat(200), "\u{3b1}\u{313}\u{300}\u{345}".repeat(200)],
+  ["\u{ae40}".repeat(200), "\u{1100}\u{1175}\u{11b7}".repeat(200)],
+  ["\u{958}".repeat(200), "\u{915}\u{93c}".repeat(200)],  // NFC doesn't join these two
+]
+
+// Those that are short enough to be stored, each with its row.
+pub fn storable_spellings() -> List<(Int, Text)> {
+  var found = List<(Int, Text)>()
+  for row, spellings in holder_spellings {
+    for name in spellings {
+      if name.char_count() <= 200 { found.push((row, name)) }
+    }
+  }
+
+  found
+}
