@@ -2,7 +2,7 @@
 
 ## Rules that must always hold
 1. No key is issued unless its approver is still a signatory of that building at that moment, and has been ever since they approved.
-2. One approval gets one key, of the pattern and for the holder that were approved.
+2. One approval gets one key, of the pattern and for the holder that were approved, and under the name that was approved.
 3. No key is issued that would take its pattern over the limit, counting lost keys whether or not they were written off, even if two locksmiths work at once.
 4. A serial number belongs to one key forever, and that key's record is never erased or rewritten.
 5. Only a building's owner appoints or removes its signatories and sets its limits, and only a signatory approves.
@@ -29,13 +29,14 @@
 - What was removed is in no list, and gets 404. A removed building's owner, like a removed signatory, gets 409 `already_done` in place of any earlier reply that they ask for again by its `Idempotency-Key`.
 - On the routes for rekeying and for approving together, a malformed body gets 400 whoever sends it. Then outsiders get 404, and the building's other people 403. An order is then refused with 400 if it names its own pattern, 404 if the building has no such pattern, and 409 if either is retired.
 - An order stands until it's replaced or cancelled, even if its replacement is retired first. It then can't be carried out, and the owner has to name another. Two patterns may name each other, and several may name the same one.
-- A retirement goes by a holder's exact name, so "Di" and "di" are two holders. It counts a request whose approval has lapsed as open. It makes its requests whatever the replacement's limit is.
+- A retirement counts a request whose approval has lapsed as open. It makes its requests whatever the replacement's limit is.
 - Other changes wait for a retirement, which takes about half a second for 10,000 holders, and two seconds if its two patterns have 190,000 keys out.
 - A retirement can't be undone, and a building that has a retired pattern can't be removed.
 - One server is one shop, and its serial numbers and pattern codes are unique across all of its buildings.
 - A serial number or a pattern's code is 1 to 64 of A-Z, 0-9, "-" and ".", and doesn't start with ".". Case and the spaces around it are ignored, but "1-23" and "12-3" are different.
 - A building's or a holder's name is one line of up to 200 characters, and can't be just spaces and invisible characters. A holder needs no account.
-- The holder that a locksmith records has to match the request exactly. A review ignores case, invisible characters, the spaces around the name, and the kind and number of those between its words. It takes the Turkish ı and İ for i, and ’ (U+2019), ‘ (U+2018) and ʼ (U+02BC) for the plain apostrophe. Accents and other punctuation count, and it matches no other characters that only look alike.
+- The holder that a locksmith gives at an issue may have over 200 characters, if that's only because its accents or Hangul letters are typed apart.
+- A review ignores case, invisible characters, the spaces around the name, and the kind and number of those between its words. It takes the Turkish ı and İ for i, and ’ (U+2019), ‘ (U+2018) and ʼ (U+02BC) for the plain apostrophe. Accents and other punctuation count, and it matches no other characters that only look alike.
 - An approval doesn't reserve a place, and doesn't expire. A request that's approved can't be approved again unless that has lapsed.
 - An approval that has lapsed never comes back, even if its signatory is appointed again. The request needs a new one.
 - A destroyed key doesn't count against the limit, and a lost one does until it's returned, even if it's written off. It can't be recorded as destroyed before that, so one that's never found takes a place for good.

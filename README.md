@@ -66,7 +66,7 @@ call $olga GET /buildings/$mill/holdings
 call $olga GET "/buildings/$mill/holdings?retired=true"
 ```
 
-A retirement withdraws the old pattern's open requests. Each exact name then gets a pending request for each held key and open request that it had of the old pattern, less those that it has of the replacement. A lost key counts on neither side, so ask for its replacement yourself. Neither limit changes.
+A retirement withdraws the old pattern's open requests. Each holder then gets a pending request for each held key and open request that it had of the old pattern, less those that it has of the replacement. Each is under a spelling that they had on the old pattern. A lost key counts on neither side, so ask for its replacement yourself. Neither limit changes.
 
 It's refused with 409 and `not_ordered`, `pattern_retired` or `too_many_requests`, checked in that order. Afterwards, asking for a key of the retired pattern, setting its limit, changing or cancelling its order, or naming it as a replacement gets 409 `pattern_retired`. Its keys show its `retired` stamp, and can still be reported lost, written off, returned and destroyed.
 
@@ -127,6 +127,8 @@ Bodies are JSON. Send the token from `/join` or `/login` as `Authorization: Bear
 
 A list is `{"items": […], "next": …}`. Pass `next` as `?from=` for the following page, and `?limit=` for up to 200 items in place of 50.
 
+At an issue and in a retirement, two names are one holder if Unicode calls them canonically equivalent, as "José" is whether it's typed with é or with e and an accent. Any other difference counts, so "Di" and "di" are two holders. A key takes its request's spelling.
+
 A search by `?holder=` ignores case, spacing and invisible characters, and takes ’, ‘ and ʼ for the plain apostrophe. Accents and other punctuation still count, so "Jose" doesn't find "José", nor "ONeil" "O'Neil".
 
 **When someone leaves,** search both `GET /buildings/:id/keys?holder=` and `GET /buildings/:id/requests?holder=`, and withdraw any open requests, or they can still be issued. The holdings aren't enough, since they have no requests, and no written-off key, which may still open a door. If the name may have been spelled another way, read the unfiltered lists too.
@@ -140,7 +142,7 @@ There may be no room to remember that key, if the store is full or the account h
 These are proved of every change that any route makes, and checked again as each is saved (src/rules.stet):
 
 - A key is issued only if its approver is a signatory of that building at that moment, under the appointment in which they approved.
-- One approval gets one key, of the pattern and for the holder that were approved.
+- One approval gets one key, of the pattern and under the very name that were approved.
 - No key is issued over its pattern's limit. Every key that's neither returned nor destroyed counts, even if it's written off, and only its return frees a lost key's place.
 - A serial number's record is never removed or given to another key. It can only gain a loss, a write-off, a return and a destruction, and none of its stamps ever changes.
 - Only a building's owner writes off its keys, and only those that were already reported lost and are neither returned nor destroyed.
@@ -158,10 +160,10 @@ It's proved too that no route changes an existing account's role unless it has c
 
 These are proved of the function that does each route's work. That the route calls it with what was sent, and sends back its answer, is only tested. "Isn't refused" means that the register's rules don't refuse it. The server still may, as with 507 when the store is full, or 429 after too many changes with an `Idempotency-Key`.
 
-- **What's due is done.** An appointment, a new limit, a request, an approval, a withdrawal, an issue, a loss, a write-off, a return or a destruction that meets its conditions isn't refused, and takes effect. An issued key is for the request, the serial number and the holder that the locksmith gave, and a new signatory is listed under their account's name.
+- **What's due is done.** An appointment, a new limit, a request, an approval, a withdrawal, an issue, a loss, a write-off, a return or a destruction that meets its conditions isn't refused, and takes effect. An issued key is for the request and the serial number that the locksmith gave, and for a holder whose name is canonically equivalent to the one that they gave, and a new signatory is listed under their account's name.
 - **Removing** a signatory, an unused pattern or an unused building isn't refused if the caller has that right. It removes that one and no other.
 - **An order, or its cancellation,** that meets its conditions isn't refused, and changes no other pattern and nothing else about its own.
-- **A retirement** that a locksmith makes on a standing order, with neither pattern retired, can be refused only as `too_many_requests`. It stamps that pattern, changes no limit, leaves it no open request, and keeps every other request as it was. Who gets a new request, and how many are too many, are only tested. Just the step that subtracts what each holder already has is proved.
+- **A retirement** that a locksmith makes on a standing order, with neither pattern retired, can be refused only as `too_many_requests`. It stamps that pattern, changes no limit, leaves it no open request, and keeps every other request as it was. Who gets a new request, and how many are too many, are only tested. Just the step that subtracts what each holder already has, and keeps their old spelling, is proved.
 - **Approving together** isn't refused if the caller signs for the building, and each request is a different one of the building's that could be approved alone. Each then has the caller's approval, and no other request has changed. Which refusal is sent, and that it saves nothing, are only tested.
 - **A signatory's removal, a new limit and a cancelled order ask the store to save them even if it's full.** That it then does is only tested, by filling the built server's memory (test/full.stet), and so is that these and a dismissal go through when their `Idempotency-Key` can't be remembered (test/stops.stet). A disk that refuses every write refuses these too.
 - **An outsider gets 404** (src/privacy.stet). Someone who has no part in a building gets the same 404 as for a record that doesn't exist, if they name it or one of its patterns, requests or keys in a path, or send `POST /requests` for one of its patterns. If they name its pattern as a replacement in their own building, or its request in a list to approve there, it's proved that they're refused, but only tested that they get that 404. Nothing is proved about timing.
@@ -177,7 +179,7 @@ These rules are proved only because the code checks for them on every call, and 
 - A retired pattern gets no approval or key. Each of those checks that its request's pattern isn't retired, though it's proved that a retirement leaves no such request.
 - A retirement's new requests are for another pattern of the same building. That's proved of the owner's order, and checked again as it's carried out.
 
-The proofs trust the server library for sign-in, for its tables and their saving, and for running changes one at a time. They don't cover a call that panics. These are only tested:
+The proofs trust the server library for sign-in, for its tables and their saving, and for running changes one at a time. They leave it to the Unicode library to say which names are equivalent. They don't cover a call that panics. These are only tested:
 
 - Locksmiths who work at once; a removal, a dismissal or a lowered limit during an issue; the removal of a pattern or a building as something is added to it; a retirement during an issue, another retirement or a change to its order; a write-off during the key's return or another write-off; and crashes, power cuts and a full disk.
 - That the replies about someone's own building don't depend on another's keys, as through a count or an order. The tests compare what's sent, with and without a secret, to another building's people, a removed signatory, a dismissed locksmith and a caller who isn't signed in.

@@ -1,6 +1,7 @@
 // A locksmith issues a key for an approved request.
 import error
 import json { Json }
+import unicode
 import server/http { Created, Reply, Request, Response, SignedIn }
 import server/saved_state { Tx }
 import server/verbs { Verbs }
@@ -8,13 +9,13 @@ import ./accounts
 import ./keys
 import ./marking { Marking }
 import ./requests
-import ./state { database, Key, locksmith_role, Name, State, VisibleName }
+import ./state { database, Key, locksmith_role, State, VisibleSpelling }
 
 pub fn add_routes(edit router: http.Router<Text>) {
   router.write("POST /requests/:id/issue", create)
 }
 
-data NewKey is Json { serial: Text, holder: VisibleName }
+data NewKey is Json { serial: Text, holder: VisibleSpelling }
 
 // The checks and the new key are in one change, and changes run one at a time. So nobody can take
 // the last place, or remove the approver, in between.
@@ -26,14 +27,14 @@ fn create(caller: SignedIn<Text>, request: Request, id: Str, new: NewKey) -> Res
   })
 }
 
-pub fn issue(edit state: State, tx: Tx, request_id: Str, serial: Marking, holder: Name) -> Key {
+pub fn issue(edit state: State, tx: Tx, request_id: Str, serial: Marking, holder: Str) -> Key {
   // The rules say what's never issued. This adds that nothing else is refused, and that the key
   // they judge is the one that the locksmith described.
   claim if is_due(old state, tx, request_id, serial, holder) { succeeds }
   claim if succeeds {
     state.keys.row(serial) == result
       and result.request == request_id
-      and result.holder == holder
+      and unicode.nfc(result.holder) == unicode.nfc(holder)
       and result.issued.by.id == tx.user_id
       and state.keys.differs_only_at((old state).keys, serial)
   }
@@ -45,7 +46,7 @@ pub fn issue(edit state: State, tx: Tx, request_id: Str, serial: Marking, holder
     fail error.conflict("Its approver has since been removed.", code: "approval_lapsed")
   }
 
-  if holder != asked.holder {
+  if unicode.nfc(holder) != unicode.nfc(asked.holder) {
     fail error.conflict("It was approved for another holder.", code: "wrong_holder")
   }
 
@@ -64,7 +65,7 @@ pub fn issue(edit state: State, tx: Tx, request_id: Str, serial: Marking, holder
   key = Key {
     building: asked.building,
     pattern: asked.pattern,
-    holder,
+    holder: asked.holder,
     request: request_id,
     approved: approval.given,
     issued: accounts.stamp(tx),
@@ -76,11 +77,11 @@ pub fn issue(edit state: State, tx: Tx, request_id: Str, serial: Marking, holder
   key
 }
 
-spec fn is_due(state: State, tx: Tx, request_id: Str, serial: Marking, holder: Name) -> Bool {
+spec fn is_due(state: State, tx: Tx, request_id: Str, serial: Marking, holder: Str) -> Bool {
   tx.role >= locksmith_role
     and state.requests.row(request_id) is some(asked)
     and state.buildings.row(asked.building) is not none
-    and asked.holder == holder
+    and unicode.nfc(asked.holder) == unicode.nfc(holder)
     and asked.stage is :approved(approval)
     and state.signatories.row((asked.building, approval.given.by.id))?.id == approval.appointment
     and state.keys.row(serial) is none

@@ -42,7 +42,7 @@ pub type Change =
   | approve(Text)
   | approve_together(building: Text, ids: List<Text>)
   | withdraw(Text)
-  | issue(Text, Marking, Name)
+  | issue(Text, Marking, Text)
   | record(Marking, Event)
 
 // An outsider's read gets the same 404 whatever is stored, and whether or not the record exists.

@@ -3,6 +3,7 @@
 import error
 import format
 import json { Json }
+import unicode
 import server/http { Request, Response, SignedIn }
 import server/saved_state { Tx }
 import server/verbs { Verbs }
@@ -246,11 +247,14 @@ fn holders_of(state: State, code: Marking) -> List<Name> {
   holders
 }
 
-// What's left of `wanted` once each name in `covered` has cancelled one that's exactly the same.
+// What's left of `wanted` once each name in `covered` has cancelled one that's canonically
+// equivalent.
 fn unmatched(wanted: [Name], covered: [Name]) -> List<Name> {
-  claim every name: Text {
-    times_in(result, name) == max(times_in(wanted, name) - times_in(covered, name), 0)
+  claim every form: Text {
+    times_in(result, form) == max(times_in(wanted, form) - times_in(covered, form), 0)
   }
+
+  claim every name in result { wanted.has(name) }
 
   var spare = Map<Text, Int>(), left = List<Name>()
   for done, name in covered {
@@ -258,7 +262,7 @@ fn unmatched(wanted: [Name], covered: [Name]) -> List<Name> {
       (spare.get(other) else 0) == times_in(covered[..done], other)
     }
 
-    spare.increment(name)
+    spare.increment(unicode.nfc(name))
   }
 
   for done, name in wanted {
@@ -267,8 +271,11 @@ fn unmatched(wanted: [Name], covered: [Name]) -> List<Name> {
       times_in(left, other) == max(short, 0) and (spare.get(other) else 0) == max(-short, 0)
     }
 
-    if spare.get(name) is some(count) and count > 0 {
-      spare[name] = count - 1
+    invariant every kept in left { wanted.has(kept) }
+
+    form = unicode.nfc(name)
+    if spare.get(form) is some(count) and count > 0 {
+      spare[form] = count - 1
     } else {
       left.push(name)
     }
@@ -277,6 +284,6 @@ fn unmatched(wanted: [Name], covered: [Name]) -> List<Name> {
   left
 }
 
-spec fn times_in(names: [Name], name: Str) -> Int { names.count(each => each == name) }
+spec fn times_in(names: [Name], form: Str) -> Int { names.count(each => unicode.nfc(each) == form) }
 
 expect unmatched(["Hana", "di", "Hana", "Di"], ["Di", "Di", "Hana", "Bo"]) == ["di", "Hana"]

@@ -252,7 +252,7 @@ test "each held key gets a pending request for the replacement, and neither limi
   })
 }
 
-test "a holder's keys and requests of the replacement are subtracted, by the exact name" {
+test "a holder's keys and requests of the replacement are subtracted, and case counts" {
   with_server(() => {
     mill = before_rekeying()
     _ = put_limit(mill.owner, "MH-B", 9)

@@ -139,7 +139,7 @@ test "holders whose names differ by an accent are kept apart" {
   expect Set.of(names.map(name => holder_key(name))).size == names.size
 }
 
-test "a search finds O'Neil by any apostrophe, but an issue needs the exact name" {
+test "a search finds O'Neil by any apostrophe, but an issue needs the approved one" {
   with_server(() => {
     mill = scenes.mill_house()
     for at, holder in ["Pat O'Neil", "Pat O’Neil", "Pat ONeil"] {

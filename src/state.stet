@@ -14,15 +14,29 @@ pub const manager_role = 2
 
 pub type Name = Text where is_name(it), "must be 1 to 200 characters, on one line"
 
-fn is_name(text: Str) -> Bool {
-  not unicode.trim(text).is_empty()
-    and text.char_count() <= 200
-    and not text.chars.any(char => char.is_unsafe_to_print())
+fn is_name(text: Str) -> Bool { is_line(text) and text.char_count() <= 200 }
+
+fn is_line(text: Str) -> Bool {
+  not unicode.trim(text).is_empty() and not text.chars.any(char => char.is_unsafe_to_print())
 }
 
 // What a caller may send. A row keeps the looser type, or one that's older than this rule wouldn't
 // load.
 pub type VisibleName = Name where not visible_words(it).is_empty(), "can't look blank"
+
+// A name that's only compared with a stored one. With its accents typed apart, it may be longer.
+type Spelling = Text
+  where is_line(it) and could_spell_name(it), "must be 1 to 200 characters, on one line"
+
+pub type VisibleSpelling = Spelling where not visible_words(it).is_empty(), "can't look blank"
+
+// Unicode spells a character as four at most, and NFC joins them again, except for a few marks.
+fn could_spell_name(text: Str) -> Bool {
+  text.char_count() <= 4 * 200
+    and unicode.nfc(text).char_list().count(char => not is_mark(char)) <= 200
+}
+
+fn is_mark(char: Char) -> Bool { unicode.category(char) is :nonspacing_mark | :spacing_mark }
 
 const blank_braille = '\u{2800}'
 
