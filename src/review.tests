@@ -362,3 +362,22 @@ test "a search of any list gives all of that holder's rows and nobody else's, in
     }
   })
 }
+
+// ## Pasted names
+
+test "a search finds a name that was pasted with a direction mark, a tab or a line break" {
+  with_server(() => {
+    mill = after_hana_left()
+    keys = "{mill.path()}/keys?holder="
+    for pasted in ["Hana%E2%80%8E", "%E2%80%AAHana%E2%80%AC", "Hana%09", "Hana%0D%0A"] {
+      expect listed(mill.owner, "{keys}{pasted}&") == "A-1 written_off, A-2 returned"
+    }
+
+    expect mill.every_row("requests?holder=Di%E2%80%8F", "holder", 50) == ["Di"]
+    expect mill.every_row("holdings?retired=true&holder=Di%E2%80%8F", "serial", 50) == ["A-3"]
+    expect listed(mill.owner, "{keys}Ha%09na&") == ""
+
+    stored = ask(mill.owner, "MH-B", "Hana\u{200e}")
+    expect stored.status() == 400 and stored.text_at("message").contains("direction marks")
+  })
+}
