@@ -94,7 +94,7 @@ test "no character that doesn't show can hide a holder's key, or pass for a name
 
     allowed = spellings.filter(holder => not holder.chars.any(char => char.is_unsafe_to_print()))
     for at, holder in allowed { expect mill.issue("S-{at}", holder).status() == 201 }
-    for holder in allowed + ["José Ito"] {
+    for holder in spellings + ["José Ito"] {
       found = mill.owner.get("{mill.path()}/holdings?limit=200&holder={holder.percent_encode()}")
       expect found.int_at("items.size") == allowed.size
     }
@@ -379,5 +379,56 @@ test "a search finds a name that was pasted with a direction mark, a tab or a li
 
     stored = ask(mill.owner, "MH-B", "Hana\u{200e}")
     expect stored.status() == 400 and stored.text_at("message").contains("direction marks")
+  })
+}
+
+// `ranges` has the first and the last code of each.
+fn chars_in(ranges: List<Int>?) -> List<Char> {
+  var chars = List<Char>()
+  for range in (ranges else panic("Unicode has those ranges")).chunks(2) {
+    for code in range[0]..=range[1] { chars.push(Char.of(u32(code)) else continue) }
+  }
+
+  chars
+}
+
+test "every search takes any gap for a space and ignores any direction mark" {
+  set_time_limit(120s)
+  gaps = chars_in(unicode.property_ranges("White_Space"))
+  unseen = chars_in(unicode.property_ranges("Bidi_Control"))
+  controls = chars_in(unicode.category_ranges("Cc")).filter(char => not gaps.has(char))
+  longest = "x".repeat(100) + " " + "y".repeat(99)
+  with_server(() => {
+    mill = new_site("mill")
+    _ = (mill.issue("S-1", longest), mill.approved_request(longest))
+    for (list, field) in searchable[..3] {
+      search = "{list}&holder="
+      for char in gaps + unseen {
+        (around, inside) = ("{char}{longest}{char}", longest.replace(" ", "{char}"))
+        expect mill.every_row(search + around.percent_encode(), field, 50).size == 1
+        expect mill.every_row(search + inside.percent_encode(), field, 50).size
+          == if gaps.has(char) { 1 } else { 0 }
+        expect mill.list(search + "{char}".percent_encode()).status()
+          == if gaps.has(char) { 400 } else { 200 }
+      }
+
+      for typed in controls.map(char => "x{char}") + ["{longest}y"] {
+        expect mill.list(search + typed.percent_encode()).status() == 400
+      }
+    }
+
+    id = mill.approved_request("Hana")
+    for char in (gaps + unseen + controls).filter(char => char.is_unsafe_to_print()) {
+      name = "Hana{char}"
+      for reply in [
+        ask(mill.owner, mill.pattern, name),
+        scenes.send_issue(mill.locksmith, id, "S-2", name),
+        register_building(mill.locksmith, name, mill.owner.name),
+      ] {
+        expect reply.status() == 400
+        expect reply.text_at("message")
+          .contains("control characters and direction marks aren't allowed")
+      }
+    }
   })
 }
