@@ -34,8 +34,9 @@
 - A retirement can't be undone, and a building that has a retired pattern can't be removed.
 - One server is one shop, and its serial numbers and pattern codes are unique across all of its buildings.
 - A serial number or a pattern's code is 1 to 64 of A-Z, 0-9, "-" and ".", and doesn't start with ".". Case and the spaces around it are ignored, but "1-23" and "12-3" are different.
-- A building's or a holder's name is one line of up to 200 characters, and can't be just spaces and invisible characters. A holder needs no account.
+- A building's or a holder's name is one line of up to 200 characters, with no control character or direction mark, and can't be just spaces and invisible characters. A holder needs no account.
 - The holder that a locksmith gives at an issue may have over 200 characters, if that's only because its accents or Hangul letters are typed apart.
+- A search gets 400 if it's just spaces, has a control character that isn't a tab or a line break, or shows more than a name could. One that's just invisible characters finds nobody.
 - A review ignores case, invisible characters, the spaces around the name, and the kind and number of those between its words. It takes the Turkish ı and İ for i, and ’ (U+2019), ‘ (U+2018) and ʼ (U+02BC) for the plain apostrophe. Accents and other punctuation count, and it matches no other characters that only look alike.
 - An approval doesn't reserve a place, and doesn't expire. A request that's approved can't be approved again unless that has lapsed.
 - An approval that has lapsed never comes back, even if its signatory is appointed again. The request needs a new one.

@@ -129,7 +129,7 @@ A list is `{"items": […], "next": …}`. Pass `next` as `?from=` for the follo
 
 At an issue and in a retirement, two names are one holder if Unicode calls them canonically equivalent, as "José" is whether it's typed with é or with e and an accent. Any other difference counts, so "Di" and "di" are two holders. A key takes its request's spelling.
 
-A search by `?holder=` ignores case, spacing and invisible characters, and takes ’, ‘ and ʼ for the plain apostrophe. Accents and other punctuation still count, so "Jose" doesn't find "José", nor "ONeil" "O'Neil".
+A search by `?holder=` ignores case, spacing and invisible characters such as direction marks. It takes a tab or a line break for a space, and ’, ‘ and ʼ for the plain apostrophe. Accents and other punctuation still count, so "Jose" doesn't find "José", nor "ONeil" "O'Neil".
 
 **When someone leaves,** search both `GET /buildings/:id/keys?holder=` and `GET /buildings/:id/requests?holder=`, and withdraw any open requests, or they can still be issued. The holdings aren't enough, since they have no requests, and no written-off key, which may still open a door. If the name may have been spelled another way, read the unfiltered lists too.
 
@@ -188,5 +188,5 @@ The proofs trust the server library for sign-in, for its tables and their saving
 - Signing in, that logging out ends a token, and that whoever can join can be given each part.
 - Changing a password, which the library does: that it takes the old one, slows guesses, and shuts out the old password and every earlier token, even with a login or another change under way, after a crash, or with the store full.
 - That hiring, dismissing, and registering a building or a pattern work when they should.
-- That "ab-1" and "AB-1" are one serial number, that a review finds a holder whatever the case, spacing, invisible characters or shape of apostrophe, and that a name that looks blank is refused.
+- That "ab-1" and "AB-1" are one serial number, that a review finds a holder whatever the case, spacing, direction marks, other invisible characters or shape of apostrophe, and that a name that looks blank is refused.
 - The rest of what replies and lists contain, that a list leaves nothing out and has nothing that was removed, and the quota of signatories. test/run.stet has the built server issue 9,000 keys from 10,000 requests, 64 at a time, and then kills it. test/rekey.stet has it rekey 10,000 holders twice, and write off all of their keys.

@@ -2,7 +2,7 @@
 import json { Json }
 import server/http
 import server/store
-import ./state { Name }
+import ./state { SoughtName }
 
 pub type PageSize = Int where 1 <= it <= 200
 pub const usual_size = 50
@@ -11,7 +11,7 @@ pub data Wanted is http.Query { from: Text = "", limit: PageSize = usual_size }
 
 // For a list that can be narrowed to one holder's rows.
 pub data ByHolder is http.Query {
-  holder: Name? = none,
+  holder: SoughtName? = none,
   from: Text = "",
   limit: PageSize = usual_size,
 }

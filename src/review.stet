@@ -6,7 +6,7 @@ import ./access
 import ./keys { KeyResponse }
 import ./marking { Marking }
 import ./paging { Page, PageSize }
-import ./state { database, holder_key, is_sought, Key, Name, State }
+import ./state { database, holder_key, is_sought, Key, SoughtName, State }
 
 pub fn add_routes(edit router: http.Router<Text>) {
   router.read("GET /buildings/:id/holdings", list_holdings)
@@ -14,7 +14,7 @@ pub fn add_routes(edit router: http.Router<Text>) {
 }
 
 pub data Search is http.Query {
-  holder: Name? = none,
+  holder: SoughtName? = none,
   retired: Bool = false,
   from: Text = "",
   limit: PageSize = paging.usual_size,

@@ -12,7 +12,9 @@ import ./marking { Marking }
 pub const locksmith_role = 1
 pub const manager_role = 2
 
-pub type Name = Text where is_name(it), "must be 1 to 200 characters, on one line"
+pub type Name = Text
+  where is_name(it),
+    "must be 1 to 200 characters, on one line: control characters and direction marks aren't allowed"
 
 fn is_name(text: Str) -> Bool { is_line(text) and text.char_count() <= 200 }
 
@@ -26,9 +28,22 @@ pub type VisibleName = Name where not visible_words(it).is_empty(), "can't look 
 
 // A name that's only compared with a stored one. With its accents typed apart, it may be longer.
 type Spelling = Text
-  where is_line(it) and could_spell_name(it), "must be 1 to 200 characters, on one line"
+  where is_line(it) and could_spell_name(it),
+    "must be 1 to 200 characters, on one line: control characters and direction marks aren't allowed"
 
 pub type VisibleSpelling = Spelling where not visible_words(it).is_empty(), "can't look blank"
+
+// What a search may ask for. It's often pasted, so only what shows of it has to be like a name.
+pub type SoughtName = Text
+  where is_searchable(it),
+    "must be 1 to 200 characters, with no control characters but tabs and line breaks"
+
+fn is_searchable(text: Str) -> Bool {
+  shown = visible_words(text)
+  not unicode.trim(text).is_empty()
+    and could_spell_name(shown)
+    and not shown.chars.any(char => char.is_unsafe_to_print())
+}
 
 // Unicode spells a character as four at most, and NFC joins them again, except for a few marks.
 fn could_spell_name(text: Str) -> Bool {
@@ -163,7 +178,7 @@ pub fn holder_key(holder: Str) -> Text {
 }
 
 // Whether a search for `wanted` should give a row of `holder`'s. None asks for everyone's.
-pub spec fn is_sought(holder: Str, wanted: Name?) -> Bool {
+pub spec fn is_sought(holder: Str, wanted: SoughtName?) -> Bool {
   if wanted is some(name) { holder_key(holder) == holder_key(name) }
 }
 
