@@ -2,7 +2,7 @@
 
 ## Rules that must always hold
 1. No key is issued unless its approver is still a signatory of that building at that moment, and has been ever since they approved.
-2. One approval gets one key, of the pattern and for the holder that were approved, and under the name that was approved.
+2. One approval gets one key, of the pattern and for the holder that were approved. The key has the name as it was approved.
 3. No key is issued that would take its pattern over the limit, counting lost keys whether or not they were written off, even if two locksmiths work at once.
 4. A serial number belongs to one key forever, and that key's record is never erased or rewritten.
 5. Only a building's owner appoints or removes its signatories and sets its limits, and only a signatory approves.

@@ -66,7 +66,7 @@ call $olga GET /buildings/$mill/holdings
 call $olga GET "/buildings/$mill/holdings?retired=true"
 ```
 
-A retirement withdraws the old pattern's open requests. Each holder then gets a pending request for each held key and open request that it had of the old pattern, less those that it has of the replacement. Each is under a spelling that they had on the old pattern. A lost key counts on neither side, so ask for its replacement yourself. Neither limit changes.
+A retirement withdraws the old pattern's open requests. Each holder then gets a pending request for each held key and open request that they had of the old pattern, less those that they have of the replacement. The request takes a spelling that they had on the old pattern. A lost key counts on neither side, so ask for its replacement yourself. Neither limit changes.
 
 It's refused with 409 and `not_ordered`, `pattern_retired` or `too_many_requests`, checked in that order. Afterwards, asking for a key of the retired pattern, setting its limit, changing or cancelling its order, or naming it as a replacement gets 409 `pattern_retired`. Its keys show its `retired` stamp, and can still be reported lost, written off, returned and destroyed.
 
@@ -142,7 +142,7 @@ There may be no room to remember that key, if the store is full or the account h
 These are proved of every change that any route makes, and checked again as each is saved (src/rules.stet):
 
 - A key is issued only if its approver is a signatory of that building at that moment, under the appointment in which they approved.
-- One approval gets one key, of the pattern and under the very name that were approved.
+- One approval gets one key, of the pattern that was approved, and under exactly the name that was approved.
 - No key is issued over its pattern's limit. Every key that's neither returned nor destroyed counts, even if it's written off, and only its return frees a lost key's place.
 - A serial number's record is never removed or given to another key. It can only gain a loss, a write-off, a return and a destruction, and none of its stamps ever changes.
 - Only a building's owner writes off its keys, and only those that were already reported lost and are neither returned nor destroyed.
@@ -160,7 +160,7 @@ It's proved too that no route changes an existing account's role unless it has c
 
 These are proved of the function that does each route's work. That the route calls it with what was sent, and sends back its answer, is only tested. "Isn't refused" means that the register's rules don't refuse it. The server still may, as with 507 when the store is full, or 429 after too many changes with an `Idempotency-Key`.
 
-- **What's due is done.** An appointment, a new limit, a request, an approval, a withdrawal, an issue, a loss, a write-off, a return or a destruction that meets its conditions isn't refused, and takes effect. An issued key is for the request and the serial number that the locksmith gave, and for a holder whose name is canonically equivalent to the one that they gave, and a new signatory is listed under their account's name.
+- **What's due is done.** An appointment, a new limit, a request, an approval, a withdrawal, an issue, a loss, a write-off, a return or a destruction that meets its conditions isn't refused, and takes effect. An issued key is for the request, the serial number and the holder that the locksmith gave, in that spelling or an equivalent one. A new signatory is listed under their account's name.
 - **Removing** a signatory, an unused pattern or an unused building isn't refused if the caller has that right. It removes that one and no other.
 - **An order, or its cancellation,** that meets its conditions isn't refused, and changes no other pattern and nothing else about its own.
 - **A retirement** that a locksmith makes on a standing order, with neither pattern retired, can be refused only as `too_many_requests`. It stamps that pattern, changes no limit, leaves it no open request, and keeps every other request as it was. Who gets a new request, and how many are too many, are only tested. Just the step that subtracts what each holder already has, and keeps their old spelling, is proved.
