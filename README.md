@@ -10,6 +10,9 @@ An HTTP service in which a locksmith shop records the restricted keys that it co
 It listens on `HOST` (127.0.0.1) and `PORT` (8080), and keeps its data in the folder `DATA` (data). Set `HOSTS` to its public names if it has any. The two `MANAGER_` settings create the shop's manager, who hires the locksmiths and is one too. They're only needed the first time, and don't undo a change of the manager's password.
 
 - Nobody can set another's password, not even the manager, so a forgotten one can't be reset.
+- Keep backups. A data file that's cut short, or an older copy, forgets the later serial numbers and removals, so those have to be entered again.
+- A signatory's approvals outlast a change of password, until the owner removes that signatory.
+- A manager can't be shut out, even by starting with another `MANAGER_NAME`.
 - It speaks plain HTTP, so put it behind a proxy that has TLS and sends `X-Forwarded-For`, and set `STET_BEHIND_PROXY=https`. Without that setting all callers count as one address, and anyone can keep an owner from logging in by sending wrong passwords.
 - The data is held in memory too. If you limit that, by `STET_MEMORY` or a container, allow at least 512M. At 128M a single signatory can fill the store for everyone. With less than 112M nobody can log in once the store is full, and at 32M a full server stops answering.
 
