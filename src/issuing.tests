@@ -31,6 +31,28 @@ test "a locksmith issues one key for an approved request, to its holder" {
   })
 }
 
+test "an issue that has several faults is refused for the first, in the order that README.md gives" {
+  with_server(() => {
+    mill = scenes.with_two_patterns()
+    expect put_limit(mill.owner, "MH-A", 1).status() == 200
+    expect mill.issue("A-1", "Hana").status() == 201
+    id = ask(mill.owner, "MH-A", "Di").text_at("id")
+    expect refusal(send_issue(mill.locksmith, id, "A-1", "Bo")) == "409 not_approved"
+
+    expect send_approval(mill.signatory, id).status() == 200 and mill.remove("sam").status() == 204
+    expect refusal(send_issue(mill.locksmith, id, "A-1", "Bo")) == "409 approval_lapsed"
+
+    expect mill.appoint("sam").status() == 204 and send_approval(mill.signatory, id).status() == 200
+    expect refusal(send_issue(mill.locksmith, id, "A-1", "Bo")) == "409 wrong_holder"
+    expect refusal(send_issue(mill.locksmith, id, "A-1", "Di")) == "409 serial_taken"
+    expect refusal(send_issue(mill.locksmith, id, "A-2", "Di")) == "409 limit_reached"
+
+    expect put_limit(mill.owner, "MH-A", 2).status() == 200
+    expect send_issue(mill.locksmith, id, "A-2", "Di").status() == 201
+    expect refusal(send_issue(mill.locksmith, id, "A-1", "Bo")) == "409 already_issued"
+  })
+}
+
 test "a key is issued however its holder's accent is typed, under the name that was approved" {
   with_server(() => {
     mill = new_site("mill")

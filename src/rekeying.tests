@@ -282,6 +282,27 @@ test "only held keys of the replacement are subtracted, and only from their own 
   })
 }
 
+test "a written-off key counts on neither side of a retirement" {
+  with_server(() => {
+    mill = scenes.with_two_patterns()
+    expect mill.issue("A-1", "Hana").status() == 201 and mill.issue("A-2", "Bo").status() == 201
+    expect Site { ..mill, pattern: "MH-B" }.issue("B-1", "Hana").status() == 201
+    for serial in ["B-1", "A-2"] {
+      for event in ["lost", "written-off"] {
+        expect send_event(mill.owner, serial, event).status() == 200
+      }
+    }
+
+    retired = mill.rekey("MH-B")
+    expect retired.int_at("new_requests") == 1
+    expect retired.int_at("unreturned") == 1 and retired.int_at("written_off") == 1
+    expect waiting(mill) == ["Hana MH-B pending"]
+
+    listed = mill.list("patterns")
+    expect listed.int_at("items.1.unreturned") == 0 and listed.int_at("items.1.written_off") == 1
+  })
+}
+
 test "a replacement is replaced in turn, and no approval carries over" {
   with_server(() => {
     mill = before_rekeying()

@@ -163,6 +163,23 @@ test "a search finds O'Neil by any apostrophe, but an issue needs the approved o
   })
 }
 
+test "a name is stored as it was typed, and a search tells one hyphen from another" {
+  with_server(() => {
+    mill = scenes.with_two_patterns()
+    holders = [
+      ("A-1", "Mary-Jo", "mary-jo"),
+      ("A-2", "Mary\u{2011}Jo", "mary\u{2011}jo"),
+      ("A-3", " Di  Ash ", "di ash"),
+    ]
+
+    for (serial, typed, _) in holders { expect mill.issue(serial, typed).status() == 201 }
+    for (serial, typed, sought) in holders {
+      expect mill.owner.get("/keys/{serial}").text_at("holder") == typed
+      expect mill.every_row("keys?holder={sought.percent_encode()}", "serial", 50) == [serial]
+    }
+  })
+}
+
 test "just three other characters are taken for an apostrophe, wherever they are in a name" {
   plain = holder_key("'D'Arcy O'Neil'")
   var alike = List<Int>()

@@ -71,6 +71,14 @@ pub fn mill_house() -> Site {
   site
 }
 
+// Mill House, with a limit of 9 for each of MH-A and MH-B.
+pub fn with_two_patterns() -> Site {
+  mill = mill_house()
+  expect mill.add_pattern("MH-B").status() == 201
+  for code in ["MH-A", "MH-B"] { expect put_limit(mill.owner, code, 9).status() == 200 }
+  mill
+}
+
 // Mill House, with a limit of 9 for MH-A and of 0 for MH-B. Of MH-A, Hana holds A-1 and A-2, Bo's
 // A-3 is lost, Cy's A-4 is returned, and Di holds A-5.
 pub fn before_rekeying() -> Site {

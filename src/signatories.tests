@@ -69,6 +69,18 @@ test "a repeated limit or removal gets its first reply, and doesn't undo what ca
   })
 }
 
+test "an Idempotency-Key that was used for another change is refused, even for a stop" {
+  with_server(() => {
+    mill = scenes.with_two_patterns()
+    owner = mill.owner.with_header("idempotency-key", "once")
+    expect put_limit(owner, "MH-A", 5).status() == 200
+    expect refusal(put_limit(owner, "MH-A", 0)) == "409 key_reused"
+    expect refusal(owner.delete("{mill.path()}/signatories/sam")) == "409 key_reused"
+    expect mill.list("patterns").int_at("items.0.limit") == 5
+    expect mill.list("signatories").text_at("items.0.name") == "sam"
+  })
+}
+
 test "whatever fails, a removal that was acknowledged is kept, and a retry finishes any other" {
   with_server(() => {
     mill = mill_house()
