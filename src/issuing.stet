@@ -55,7 +55,7 @@ pub fn issue(edit state: State, tx: Tx, request_id: Str, serial: Marking, holder
   }
 
   pattern = state.patterns.get(asked.pattern) else panic("a request keeps its pattern")
-  if state.unreturned_count(asked.pattern) >= pattern.limit {
+  if state.counted_keys(asked.pattern) >= pattern.limit {
     fail error.conflict(
       "This pattern has reached its copy limit. Its lost and written-off keys count.",
       code: "limit_reached",
@@ -86,5 +86,5 @@ spec fn is_due(state: State, tx: Tx, request_id: Str, serial: Marking, holder: S
     and state.signatories.row((asked.building, approval.given.by.id))?.id == approval.appointment
     and state.keys.row(serial) is none
     and state.patterns.row(asked.pattern) is some(pattern)
-    and state.keys.rows_with(it => it.unreturned, asked.pattern).size() < pattern.limit
+    and state.keys.rows_with(it => it.counted, asked.pattern).size() < pattern.limit
 }

@@ -114,7 +114,7 @@ fn after_rekeying() -> Site {
 }
 
 fn Site.write_off(self, serial: Str) -> Reply { send_event(@owner, serial, "written-off") }
-fn Site.unreturned(self) -> Int { @list("patterns").int_at("items.0.unreturned") }
+fn Site.keys_out(self) -> Int { @list("patterns").int_at("items.0.unreturned") }
 
 fn Site.serials(self, list: Str) -> List<Text> {
   page = @list(list)
@@ -125,7 +125,7 @@ test "a key that's written off is no longer out, and keeps its record" {
   with_server(() => {
     mill = after_rekeying()
     earlier = mill.owner.get("/keys/A-2")
-    expect mill.unreturned() == 3 and not earlier.contains("written_off")
+    expect mill.keys_out() == 3 and not earlier.contains("written_off")
 
     wait(1h)
     key = mill.write_off("a-2")
@@ -139,7 +139,7 @@ test "a key that's written off is no longer out, and keeps its record" {
       expect mill.owner.get("/keys/A-2").body == key.body
       expect mill.serials("holdings?retired=true") == ["A-3", "A-1"]
       expect mill.serials("holdings?retired=true&holder=bo") == ["A-3"]
-      expect mill.serials("holdings").is_empty() and mill.unreturned() == 2
+      expect mill.serials("holdings").is_empty() and mill.keys_out() == 2
       expect mill.serials("keys") == ["A-1", "A-2", "A-3", "A-4", "A-5"]
       expect mill.list("keys").json_at("items.1") == key.body
       kill()
@@ -209,7 +209,7 @@ test "a key that turns up after its write-off is returned as usual, and keeps it
       found = send_event(mill.locksmith, "A-2", event)
       expect found.status() == 200 and found.text_at("status") == event
       for stamp in ["lost", "written_off"] { expect found.json_at(stamp) == key.json_at(stamp) }
-      expect mill.unreturned() == 2
+      expect mill.keys_out() == 2
       expect refusal(mill.write_off("A-2")) == "409 key_is_{event}"
     }
   })
@@ -220,7 +220,7 @@ test "write-offs leave nothing of a retired pattern to collect, but it still can
     mill = after_rekeying()
     for serial in ["A-2", "A-3"] { expect mill.write_off(serial).status() == 200 }
     expect send_event(mill.locksmith, "A-1", "returned").status() == 200
-    expect mill.serials("holdings?retired=true").is_empty() and mill.unreturned() == 0
+    expect mill.serials("holdings?retired=true").is_empty() and mill.keys_out() == 0
     expect refusal(mill.locksmith.delete("/patterns/MH-A")) == "409 pattern_in_use"
   })
 }
@@ -231,7 +231,7 @@ test "a key that's written off keeps its place until it's returned, since it may
     _ = (mill.issue("S-1"), mill.issue("S-2"), send_event(mill.owner, "S-1", "lost"))
     expect mill.write_off("S-1").status() == 200
     for _ in 0..2 {
-      expect mill.serials("holdings") == ["S-2"] and mill.unreturned() == 1
+      expect mill.serials("holdings") == ["S-2"] and mill.keys_out() == 1
       expect refusal(mill.issue("S-3")) == "409 limit_reached"
       kill()
       start([])
@@ -258,7 +258,7 @@ test "a write-off that arrives with the key's return comes first or not at all" 
 
     key = mill.owner.get("/keys/A-2")
     expect key.body == returned.body and key.text_at("status") == "returned"
-    expect mill.unreturned() == 2
+    expect mill.keys_out() == 2
     if key.contains("written_off") {
       expect key.json_at("written_off") == written_off.json_at("written_off")
     } else {
@@ -274,12 +274,12 @@ test "whatever fails, a write-off is saved whole or not at all, and a retry fini
     reply = simulate(() => send_event(owner, "A-2", "written-off"))
 
     if mill.owner.get("/keys/A-2").text_at("status") == "written_off" {
-      expect mill.unreturned() == 2
+      expect mill.keys_out() == 2
     } else {
-      expect reply.end is not :status(200) and mill.unreturned() == 3
+      expect reply.end is not :status(200) and mill.keys_out() == 3
     }
 
     expect send_event(owner, "A-2", "written-off").text_at("written_off.by.name") == "olga"
-    expect mill.serials("holdings?retired=true") == ["A-3", "A-1"] and mill.unreturned() == 2
+    expect mill.serials("holdings?retired=true") == ["A-3", "A-1"] and mill.keys_out() == 2
   })
 }

@@ -71,8 +71,8 @@ fn Model.out(self, code: Code) -> Int {
   @keys.count((_, key) => key.code == code and (key.status == "held" or key.status == "lost"))
 }
 
-// The keys that count against the limit.
-fn Model.places_taken(self, code: Code) -> Int {
+// The keys that count against the limit, which are those that are out or written off.
+fn Model.counted(self, code: Code) -> Int {
   @keys.count(
     (_, key) => key.code == code and key.status != "returned" and key.status != "destroyed"
   )
@@ -92,9 +92,7 @@ fn Model.issue(edit self, at: Int, serial: Serial) -> Text {
   if approver is none { return "409 not_approved" }
   if has_lapsed { return "409 approval_lapsed" }
   if @keys.has(serial) { return "409 serial_taken" }
-  if @limits.get(code) is some(limit) and @places_taken(code) >= limit {
-    return "409 limit_reached"
-  }
+  if @limits.get(code) is some(limit) and @counted(code) >= limit { return "409 limit_reached" }
 
   @keys[serial] = Issued { code, holder }
   _ = @waiting.remove(at)
@@ -219,10 +217,10 @@ fn outcome(reply: scenarios.Reply) -> Text {
   if reply.status() < 300 { "ok" } else { refusal(reply) }
 }
 
-// What a reply shows of a pattern has to account for every place that's taken. `at` is where it is.
+// What a reply shows of a pattern has to account for every counted key. `at` is where it is.
 fn Model.expect_counts(self, code: Code, reply: scenarios.Reply, at: Str = "") {
   (out, written_off) = (reply.int_at("{at}unreturned"), reply.int_at("{at}written_off"))
-  expect out == @out(code) and out + written_off == @places_taken(code)
+  expect out == @out(code) and out + written_off == @counted(code)
 }
 
 // The outcome of a change that answers with its pattern.

@@ -18,25 +18,27 @@ pub fn add_routes(edit router: http.Router<Text>) {
   router.write("DELETE /patterns/:code", unregister)
 }
 
-pub data PatternResponse is Json {
+pub data PatternResponse {
   code: Text,
   building: Text,
   limit: Int,
-  unreturned: Int,
+  out: Int,
   written_off: Int,
   replacement: Marking?,
   retired: Stamp?,
 }
 
+pub PatternResponse is Json { out as "unreturned" }
+
 pub fn response_for(state: State, code: Str, pattern: Pattern) -> PatternResponse {
   // The two figures add up to the one that the limit's rule goes by.
-  claim result.unreturned + result.written_off == state.keys.count_by(it => it.unreturned, code)
+  claim result.out + result.written_off == state.keys.count_by(it => it.counted, code)
   claim result.written_off == state.keys.count_by(it => it.written_off, code)
 
   Pattern { building, limit, replacement, retired } = pattern
-  written_off = state.written_off_count(code)
-  unreturned = state.unreturned_count(code) - written_off
-  PatternResponse { code, building, limit, unreturned, written_off, replacement, retired }
+  written_off = state.written_off_keys(code)
+  out = state.counted_keys(code) - written_off
+  PatternResponse { code, building, limit, out, written_off, replacement, retired }
 }
 
 pub fn refuse_if_retired(pattern: Pattern) {

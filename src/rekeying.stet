@@ -236,7 +236,7 @@ spec fn is_open_for(request: KeyRequest?, code: Marking) -> Bool {
 // A name for each of the pattern's held keys, and for each of its open requests.
 fn holders_of(state: State, code: Marking) -> List<Name> {
   var holders = List<Name>()
-  for row in state.keys.all_with_key(it => it.unreturned, code) {
+  for row in state.keys.all_with_key(it => it.counted, code) {
     if row.value().status() is :held { holders.push(row.value().holder) }
   }
 

@@ -334,7 +334,7 @@ fn within_limit(before: State, after: State) -> Bool {
     key.returned is none
       and key.destroyed is none
       and after.patterns.get(key.pattern) is some(pattern)
-      and after.keys.count_by(it => it.unreturned, key.pattern) <= pattern.limit
+      and after.keys.count_by(it => it.counted, key.pattern) <= pattern.limit
   })
 }
 

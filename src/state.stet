@@ -182,25 +182,27 @@ pub spec fn is_sought(holder: Str, wanted: SoughtName?) -> Bool {
   if wanted is some(name) { holder_key(holder) == holder_key(name) }
 }
 
+// A key is *counted* against its pattern's limit until it's returned or destroyed. A counted key is
+// either *out*, which means held or lost, or written off.
 pub data KeyIndexes {
   building: store.Index<Text>,
   holder: store.Index<(Text, Text)>,  // with the building first
   pattern: store.Index<Text>,
-  unreturned: store.Index<Text>,        // by pattern
-  written_off: store.Index<Text>,       // those of them that aren't out, by pattern
-  holdings: store.Index<(Text, Text)>,  // those that are, by building and holder
+  counted: store.Index<Text>,           // by pattern
+  written_off: store.Index<Text>,       // the counted keys that are written off, by pattern
+  holdings: store.Index<(Text, Text)>,  // the keys that are out, by building and holder
 }
 
 pub KeyIndexes is store.Indexes<Marking, Key> {
   fn add_keys(edit self, _serial: Marking, key: Key) {
     // The routes and the limit's rule both count with this index, so only this would notice a slip.
     claim every pattern: Text {
-      @unreturned.has(pattern)
-        == ((old @unreturned).has(pattern)
+      @counted.has(pattern)
+        == ((old @counted).has(pattern)
           or (pattern == key.pattern and key.returned is none and key.destroyed is none))
     }
 
-    // The owner's review is read from these two, so each of those keys has to be in just one.
+    // The owner's review is read from these two, so each counted key has to be in just one.
     claim every pattern: Text {
       @written_off.has(pattern)
         == ((old @written_off).has(pattern)
@@ -231,12 +233,12 @@ pub KeyIndexes is store.Indexes<Marking, Key> {
     @pattern.add(key.pattern)
     match key.status() {
       :held | :lost => {
-        @unreturned.add(key.pattern)
+        @counted.add(key.pattern)
         @holdings.add(held_by)
       }
       // It may still open a door, so it keeps its place under the limit.
       :written_off => {
-        @unreturned.add(key.pattern)
+        @counted.add(key.pattern)
         @written_off.add(key.pattern)
       }
       :returned | :destroyed => {}
@@ -260,13 +262,10 @@ pub State is store.Tables
 
 pub const database = saved_state.Database<State>.new()
 
-// How many keys count against this pattern's limit.
-pub fn State.unreturned_count(self, pattern: Str) -> Int {
-  @keys.count_by(it => it.unreturned, pattern)
-}
+pub fn State.counted_keys(self, pattern: Str) -> Int { @keys.count_by(it => it.counted, pattern) }
 
-// How many of those are written off. The rest are out.
-pub fn State.written_off_count(self, pattern: Str) -> Int {
+// How many of the counted keys are written off. The rest are out.
+pub fn State.written_off_keys(self, pattern: Str) -> Int {
   @keys.count_by(it => it.written_off, pattern)
 }
 

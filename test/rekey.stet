@@ -9,8 +9,9 @@ data Retired is Json { new_requests: Int }
 data Refusal is Json { error: Text }
 data Listed is Json { id: Text?, holder: Text }
 data Page is Json { items: List<Listed>, next: Text? }
-data Counted is Json { unreturned: Int, written_off: Int }
-data Patterns is Json { items: List<Counted> }
+data Pattern { out: Int, written_off: Int }
+Pattern is Json { out as "unreturned" }
+data Patterns is Json { items: List<Pattern> }
 
 // Olga owns the building, and signs for it.
 data Site { id: Text, shop: web.Client, owner: web.Client }
@@ -132,10 +133,7 @@ fn check_write_offs(tower: Site) {
   ensure(tower.list("holdings", retired: true).is_empty(), "a written-off key is listed as out")
   ensure(tower.list("keys").size == serials.size, "a written-off key has left the history")
   patterns = tower.owner.get_json<Patterns>("/buildings/{tower.id}/patterns").items
-  ensure(
-    patterns.map(pattern => pattern.unreturned) == [0, 0, 0],
-    "a written-off key counts as out",
-  )
+  ensure(patterns.map(pattern => pattern.out) == [0, 0, 0], "a written-off key counts as out")
   ensure(patterns.map(pattern => pattern.written_off) == [0, 10_000, 0], "a write-off isn't shown")
 }
 
