@@ -6,9 +6,10 @@ import server/saved_state { Tx }
 import server/verbs { Verbs }
 import ./access
 import ./accounts
-import ./paging { Page }
-import ./state { Building, database, locksmith_role, Person, State, VisibleName }
 import ./marking { Marking }
+import ./names { NewName }
+import ./paging { Page }
+import ./state { Building, database, locksmith_role, Person, State }
 
 pub fn add_routes(edit router: http.Router<Text>) {
   router.write("POST /buildings", register)
@@ -25,7 +26,7 @@ fn response_for(id: Str, building: Building) -> BuildingResponse {
   BuildingResponse { id, name: building.name, owner: building.owner }
 }
 
-data NewBuilding is Json { name: VisibleName, owner: Text }
+data NewBuilding is Json { name: NewName, owner: Text }
 
 fn register(caller: Staff<Text>, request: Request, new: NewBuilding) -> Response {
   database.write(request, caller, (state, tx) => {

@@ -8,14 +8,15 @@ import server/verbs { Verbs }
 import ./accounts
 import ./keys
 import ./marking { Marking }
+import ./names { NameAtIssue, strict_form }
 import ./requests
-import ./state { database, Key, locksmith_role, State, VisibleSpelling }
+import ./state { database, Key, locksmith_role, State }
 
 pub fn add_routes(edit router: http.Router<Text>) {
   router.write("POST /requests/:id/issue", create)
 }
 
-data NewKey is Json { serial: Text, holder: VisibleSpelling }
+data NewKey is Json { serial: Text, holder: NameAtIssue }
 
 // The checks and the new key are in one change, and changes run one at a time. So nobody can take
 // the last place, or remove the approver, in between.
@@ -46,7 +47,7 @@ pub fn issue(edit state: State, tx: Tx, request_id: Str, serial: Marking, holder
     fail error.conflict("Its approver has since been removed.", code: "approval_lapsed")
   }
 
-  if unicode.nfc(holder) != unicode.nfc(asked.holder) {
+  if strict_form(holder) != strict_form(asked.holder) {
     fail error.conflict("It was approved for another holder.", code: "wrong_holder")
   }
 

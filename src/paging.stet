@@ -2,7 +2,7 @@
 import json { Json }
 import server/http
 import server/store
-import ./state { SoughtName }
+import ./names { SoughtName }
 
 pub type PageSize = Int where 1 <= it <= 200
 pub const usual_size = 50

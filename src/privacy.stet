@@ -8,13 +8,14 @@ import ./buildings
 import ./issuing
 import ./keys { Event }
 import ./marking { Marking }
+import ./names { Name }
 import ./paging { ByHolder, Wanted }
 import ./patterns
 import ./rekeying
 import ./requests
 import ./review { Search }
 import ./signatories
-import ./state { CopyLimit, Name, State }
+import ./state { CopyLimit, State }
 
 // Every route that names a building, a pattern, a request or a key is a Read or a Change. Add a
 // case for each new one, and keep its handler to one call of the function that the case names.

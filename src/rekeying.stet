@@ -10,9 +10,10 @@ import server/verbs { Verbs }
 import ./access
 import ./accounts
 import ./marking { Marking }
+import ./names { Name, strict_form }
 import ./patterns { PatternResponse }
 import ./requests
-import ./state { database, KeyRequest, locksmith_role, Name, Pattern, State }
+import ./state { database, KeyRequest, locksmith_role, Pattern, State }
 import ./stopping
 
 pub fn add_routes(edit router: http.Router<Text>) {
@@ -247,8 +248,7 @@ fn holders_of(state: State, code: Marking) -> List<Name> {
   holders
 }
 
-// What's left of `wanted` once each name in `covered` has cancelled one that's canonically
-// equivalent.
+// What's left of `wanted` once each name in `covered` has cancelled one of the same holder's.
 fn unmatched(wanted: [Name], covered: [Name]) -> List<Name> {
   claim every form: Text {
     times_in(result, form) == max(times_in(wanted, form) - times_in(covered, form), 0)
@@ -262,7 +262,7 @@ fn unmatched(wanted: [Name], covered: [Name]) -> List<Name> {
       (spare.get(other) else 0) == times_in(covered[..done], other)
     }
 
-    spare.increment(unicode.nfc(name))
+    spare.increment(strict_form(name))
   }
 
   for done, name in wanted {
@@ -273,7 +273,7 @@ fn unmatched(wanted: [Name], covered: [Name]) -> List<Name> {
 
     invariant every kept in left { wanted.has(kept) }
 
-    form = unicode.nfc(name)
+    form = strict_form(name)
     if spare.get(form) is some(count) and count > 0 {
       spare[form] = count - 1
     } else {

@@ -7,11 +7,10 @@ import server/verbs { Verbs }
 import ./access
 import ./accounts
 import ./marking { Marking }
+import ./names { is_sought, Name, NewName, search_form }
 import ./paging { Page }
 import ./patterns
-import ./state {
-  Approval, database, holder_key, is_sought, KeyRequest, Name, Stamp, State, VisibleName,
-}
+import ./state { Approval, database, KeyRequest, Stamp, State }
 
 pub const max_open_per_building = 10_000
 
@@ -62,7 +61,7 @@ pub fn stands(state: State, building: Str, approval: Approval) -> Bool {
     and appointment.id == approval.appointment
 }
 
-data NewRequest is Json { pattern: Text, holder: VisibleName }
+data NewRequest is Json { pattern: Text, holder: NewName }
 
 fn create(caller: SignedIn<Text>, request: Request, new: NewRequest) -> Response {
   pattern = marking.in_field("pattern", new.pattern)
@@ -142,7 +141,7 @@ pub fn page(
   rows = state.requests.all_with_key(it => it.open, building)
 
   // The quota keeps this walk short, and an index of holders would make every request larger.
-  sought = wanted.holder.map(name => holder_key(name))
+  sought = wanted.holder.map(name => search_form(name))
   found = rows.page<(Text, KeyRequest)>(
     wanted.from,
     wanted.limit,
@@ -154,13 +153,13 @@ pub fn page(
   Page { items: found.items.map(((id, asked)) => response_for(state, id, asked)), next: found.next }
 }
 
-// A proof can follow `holder_key` inside a page only from a function whose result is optional.
+// A proof can follow `search_form` inside a page only from a function whose result is optional.
 fn if_sought(id: Str, asked: KeyRequest, sought: Text?) -> (Text, KeyRequest)? {
   claim if result is some(row) {
-    row.1 == asked and (sought is none or sought == holder_key(asked.holder))
+    row.1 == asked and (sought is none or sought == search_form(asked.holder))
   }
 
-  if sought is none or sought == holder_key(asked.holder) { (id, asked) } else { none }
+  if sought is none or sought == search_form(asked.holder) { (id, asked) } else { none }
 }
 
 fn approve(caller: SignedIn<Text>, request: Request, id: Str) -> Response {

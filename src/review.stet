@@ -5,8 +5,9 @@ import server/verbs { Verbs }
 import ./access
 import ./keys { KeyResponse }
 import ./marking { Marking }
+import ./names { is_sought, search_form, SoughtName }
 import ./paging { Page, PageSize }
-import ./state { database, holder_key, is_sought, Key, SoughtName, State }
+import ./state { database, Key, State }
 
 pub fn add_routes(edit router: http.Router<Text>) {
   router.read("GET /buildings/:id/holdings", list_holdings)
@@ -51,7 +52,7 @@ pub fn holdings_page(
   access.permit_read(state, caller, building)
   all = state.keys.all_by(it => it.holdings)
   rows = if search.holder is some(holder) {
-    all.under((building, holder_key(holder)))
+    all.under((building, search_form(holder)))
   } else {
     all.under(building)
   }
@@ -96,7 +97,7 @@ pub fn history_page(
 
   access.permit_read(state, caller, building)
   rows = if wanted.holder is some(holder) {
-    state.keys.all_with_key(it => it.holder, (building, holder_key(holder)))
+    state.keys.all_with_key(it => it.holder, (building, search_form(holder)))
   } else {
     state.keys.all_with_key(it => it.building, building)
   }

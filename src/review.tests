@@ -1,7 +1,7 @@
 import unicode
 import server/scenarios { kill, start, TestClient }
+import ./names { search_form }
 import ./scenes { ask, new_site, put_limit, register_building, send_event, Site, with_server }
-import ./state { holder_key }
 
 with scenarios
 
@@ -129,14 +129,14 @@ test "a holder is the same one in either case, for every letter that has two" {
     char = Char.of(u32(code)) else continue
     if not (unicode.is_upper(char) or unicode.is_lower(char)) { continue }
     for name in ["{char}", "A{char}", "{char}\u{301}a"] {
-      for spelling in in_each_case(name) { expect holder_key(spelling) == holder_key(name) }
+      for spelling in in_each_case(name) { expect search_form(spelling) == search_form(name) }
     }
   }
 }
 
 test "holders whose names differ by an accent are kept apart" {
   names = ["Zita", "Żita", "Zíta", "Zïta", "Zitȧ"]
-  expect Set.of(names.map(name => holder_key(name))).size == names.size
+  expect Set.of(names.map(name => search_form(name))).size == names.size
 }
 
 test "a search finds O'Neil by any apostrophe, but an issue needs the approved one" {
@@ -181,11 +181,11 @@ test "a name is stored as it was typed, and a search tells one hyphen from anoth
 }
 
 test "just three other characters are taken for an apostrophe, wherever they are in a name" {
-  plain = holder_key("'D'Arcy O'Neil'")
+  plain = search_form("'D'Arcy O'Neil'")
   var alike = List<Int>()
   for code in 0..=0xffff {
     char = Char.of(u32(code)) else continue
-    if holder_key("{char}D{char}Arcy O{char}Neil{char}") == plain { alike.push(code) }
+    if search_form("{char}D{char}Arcy O{char}Neil{char}") == plain { alike.push(code) }
   }
 
   expect alike == [0x27, 0x2bc, 0x2018, 0x2019]

@@ -3,68 +3,14 @@
 part rules
 
 import json { Json }
-import unicode
 import server/saved_state { Tx }
 import server/store
 import ./marking { Marking }
+import ./names { Name, search_form }
 
 // Roles in the shop. Every other account has role 0, and a manager is also a locksmith.
 pub const locksmith_role = 1
 pub const manager_role = 2
-
-pub type Name = Text
-  where is_name(it),
-    "must be 1 to 200 characters, on one line: control characters and direction marks aren't allowed"
-
-fn is_name(text: Str) -> Bool { is_line(text) and text.char_count() <= 200 }
-
-fn is_line(text: Str) -> Bool {
-  not unicode.trim(text).is_empty() and not text.chars.any(char => char.is_unsafe_to_print())
-}
-
-// What a caller may send. A row keeps the looser type, or one that's older than this rule wouldn't
-// load.
-pub type VisibleName = Name where not visible_words(it).is_empty(), "can't look blank"
-
-// A name that's only compared with a stored one. With its accents typed apart, it may be longer.
-type Spelling = Text
-  where is_line(it) and could_spell_name(it),
-    "must be 1 to 200 characters, on one line: control characters and direction marks aren't allowed"
-
-pub type VisibleSpelling = Spelling where not visible_words(it).is_empty(), "can't look blank"
-
-// What a search may ask for. It's often pasted, so only what shows of it has to be like a name.
-pub type SoughtName = Text
-  where is_searchable(it),
-    "must be 1 to 200 characters, with no control characters but tabs and line breaks"
-
-fn is_searchable(text: Str) -> Bool {
-  shown = visible_words(text)
-  not unicode.trim(text).is_empty()
-    and could_spell_name(shown)
-    and not shown.chars.any(char => char.is_unsafe_to_print())
-}
-
-// Unicode spells a character as four at most, and NFC joins them again, except for a few marks.
-fn could_spell_name(text: Str) -> Bool {
-  text.char_count() <= 4 * 200
-    and unicode.nfc(text).char_list().count(char => not is_mark(char)) <= 200
-}
-
-fn is_mark(char: Char) -> Bool { unicode.category(char) is :nonspacing_mark | :spacing_mark }
-
-const blank_braille = '\u{2800}'
-
-// What a reader sees of a name: its words, with one plain space between each two.
-fn visible_words(name: Str) -> Text {
-  var shown = ""
-  for char in name.chars {
-    if not unicode.is_default_ignorable(char) { shown.push_char(char) }
-  }
-
-  words = unicode.split_where(shown, char => char.is_space() or char == blank_braille)
-  words.filter(word => not word.is_empty()).join(" ")
-}
 
 // An account. It's never renamed or removed, so a row can keep its name.
 pub data Person is Json { id: Text, name: Text }
@@ -162,26 +108,6 @@ pub fn Key.status(self) -> KeyStatus {
   if @lost is not none { :lost } else { :held }
 }
 
-const dot_above = '\u{307}'
-const curly_apostrophes: List<Text> = ["\u{2019}", "\u{2018}", "\u{2bc}"]
-
-// Holders are free text, so a review ignores their case, their spacing, what doesn't show and the
-// shape of an apostrophe.
-pub fn holder_key(holder: Str) -> Text {
-  var folded = unicode.nfd(unicode.name_key(visible_words(holder)))
-
-  // This comes after the case is folded, since that turns ŉ into ʼn.
-  for curly in curly_apostrophes { folded = folded.replace(curly, "'") }
-
-  // Turkish pairs I with ı, and İ with i, so all four have to be one letter.
-  unicode.nfc(folded.replace("ı", "i").replace("i{dot_above}", "i"))
-}
-
-// Whether a search for `wanted` should give a row of `holder`'s. None asks for everyone's.
-pub spec fn is_sought(holder: Str, wanted: SoughtName?) -> Bool {
-  if wanted is some(name) { holder_key(holder) == holder_key(name) }
-}
-
 // A key is *counted* against its pattern's limit until it's returned or destroyed. A counted key is
 // either *out*, which means held or lost, or written off.
 pub data KeyIndexes {
@@ -215,7 +141,7 @@ pub KeyIndexes is store.Indexes<Marking, Key> {
     claim every entry: (Text, Text) {
       @holdings.has(entry)
         == ((old @holdings).has(entry)
-          or (entry == (key.building, holder_key(key.holder))
+          or (entry == (key.building, search_form(key.holder))
             and key.written_off is none
             and key.returned is none
             and key.destroyed is none))
@@ -224,10 +150,10 @@ pub KeyIndexes is store.Indexes<Marking, Key> {
     // A search of a building's keys is read from this one, so it has to have them all.
     claim every entry: (Text, Text) {
       @holder.has(entry)
-        == ((old @holder).has(entry) or entry == (key.building, holder_key(key.holder)))
+        == ((old @holder).has(entry) or entry == (key.building, search_form(key.holder)))
     }
 
-    held_by = (key.building, holder_key(key.holder))
+    held_by = (key.building, search_form(key.holder))
     @building.add(key.building)
     @holder.add(held_by)
     @pattern.add(key.pattern)

@@ -387,13 +387,3 @@ test "an appointment dates from the change that made it" {
   backdated = Appointment { ..appointment(each("first", "new")), since: Moment.epoch() - 1h }
   expect not is_allowed("olga", state => state.signatories.put(("mill", "sam"), backdated))
 }
-
-// ## Names
-
-test "no character's other spellings make the longest name too long to issue" {
-  for code in 0..=0x10ffff {
-    char = Char.of(u32(code)) else continue
-    apart = unicode.nfd("{char}")
-    if apart != "{char}" { expect could_spell_name(apart.repeat(200)) }
-  }
-}
