@@ -1,8 +1,8 @@
 import tasks
 import server/scenarios
 import ./scenes {
-  ask, holder_spellings, log_in, new_locksmith, new_site, put_limit, refusal, send_approval,
-  send_issue, Site, storable_spellings, with_server,
+  ask, holder_spellings, log_in, new_locksmith, new_site, outcome, put_limit, refusal,
+  send_approval, send_issue, Site, storable_spellings, with_server,
 }
 
 with scenarios
@@ -159,7 +159,7 @@ test "of three locksmiths who go for the last place at once, one gets it" {
       tasks.map_index(3, at => send_issue(locksmiths[at], ids[at], "S-{at}", "Hana"))
     })
 
-    expect outcomes(replies) == ["201", "409 limit_reached", "409 limit_reached"]
+    expect replies.map(outcome).sorted() == ["201", "409 limit_reached", "409 limit_reached"]
     expect keys_out(mill) == 2
   })
 }
@@ -182,7 +182,7 @@ test "two locksmiths at once can't share a serial number, or an approval" {
       ),
     )
 
-    expect outcomes([one, other]) == ["201", expected]
+    expect [one, other].map(outcome).sorted() == ["201", expected]
     expect keys_out(mill) + keys_out(barn) == 1
   })
 }
@@ -203,7 +203,7 @@ test "once the owner hears that a signatory is removed, an issue that's under wa
     )
 
     expect keys_out(mill) == out_at_removal
-    expect outcomes([issued]) == [if out_at_removal == 1 { "201" } else { "409 approval_lapsed" }]
+    expect outcome(issued) == if out_at_removal == 1 { "201" } else { "409 approval_lapsed" }
   })
 }
 
@@ -258,7 +258,7 @@ test "whatever fails, an acknowledged key is kept and retries fill the limit exa
     }
 
     retries = tasks.map_index(3, at => issue_with_key(mill, ids[at], at))
-    expect outcomes(retries) == ["201", "201", "409 limit_reached"]
+    expect retries.map(outcome).sorted() == ["201", "201", "409 limit_reached"]
     expect keys_out(mill) == 2
   })
 }
@@ -266,10 +266,6 @@ test "whatever fails, an acknowledged key is kept and retries fill the limit exa
 fn issue_with_key(site: Site, id: Str, number: Int) -> scenarios.Reply {
   locksmith = site.locksmith.with_header("idempotency-key", "key-{number}")
   send_issue(locksmith, id, "S-{number}", "Hana")
-}
-
-fn outcomes(replies: [scenarios.Reply]) -> List<Text> {
-  replies.map(reply => if reply.status() == 201 { "201" } else { refusal(reply) }).sorted()
 }
 
 fn keys_out(site: Site) -> Int {

@@ -1,8 +1,8 @@
 import tasks
 import server/scenarios { kill, Reply, start, wait }
 import ./scenes {
-  ask, mill_house, new_locksmith, new_site, put_limit, refusal, send_approval, send_event,
-  send_issue, sign_up, Site, with_server,
+  ask, new_locksmith, new_site, put_limit, refusal, send_approval, send_event, send_issue, sign_up,
+  Site, with_server, with_two_patterns,
 }
 
 with scenarios
@@ -93,9 +93,7 @@ test "a key's record says who took each step, and when" {
 // Of MH-A, Hana holds A-1, Bo's A-2 and A-3 are lost, Cy's A-4 is returned, and Di's A-5 is
 // destroyed. It has since been retired for MH-B, so Hana has a pending request.
 fn after_rekeying() -> Site {
-  mill = mill_house()
-  expect mill.add_pattern("MH-B").status() == 201
-  for code in ["MH-A", "MH-B"] { expect put_limit(mill.owner, code, 9).status() == 200 }
+  mill = with_two_patterns()
   for at, holder in ["Hana", "Bo", "Bo", "Cy", "Di"] {
     expect mill.issue("A-{at + 1}", holder).status() == 201
   }
@@ -116,11 +114,6 @@ fn after_rekeying() -> Site {
 fn Site.write_off(self, serial: Str) -> Reply { send_event(@owner, serial, "written-off") }
 fn Site.keys_out(self) -> Int { @list("patterns").int_at("items.0.unreturned") }
 
-fn Site.serials(self, list: Str) -> List<Text> {
-  page = @list(list)
-  List.filled_by(page.int_at("items.size"), at => page.text_at("items.{at}.serial"))
-}
-
 test "a key that's written off is no longer out, and keeps its record" {
   with_server(() => {
     mill = after_rekeying()
@@ -137,10 +130,10 @@ test "a key that's written off is no longer out, and keeps its record" {
 
     for _ in 0..2 {
       expect mill.owner.get("/keys/A-2").body == key.body
-      expect mill.serials("holdings?retired=true") == ["A-3", "A-1"]
-      expect mill.serials("holdings?retired=true&holder=bo") == ["A-3"]
-      expect mill.serials("holdings").is_empty() and mill.keys_out() == 2
-      expect mill.serials("keys") == ["A-1", "A-2", "A-3", "A-4", "A-5"]
+      expect mill.rows("holdings?retired=true", ["serial"]) == ["A-3", "A-1"]
+      expect mill.rows("holdings?retired=true&holder=bo", ["serial"]) == ["A-3"]
+      expect mill.rows("holdings", ["serial"]).is_empty() and mill.keys_out() == 2
+      expect mill.rows("keys", ["serial"]) == ["A-1", "A-2", "A-3", "A-4", "A-5"]
       expect mill.list("keys").json_at("items.1") == key.body
       kill()
       start([])
@@ -220,7 +213,7 @@ test "write-offs leave nothing of a retired pattern to collect, but it still can
     mill = after_rekeying()
     for serial in ["A-2", "A-3"] { expect mill.write_off(serial).status() == 200 }
     expect send_event(mill.locksmith, "A-1", "returned").status() == 200
-    expect mill.serials("holdings?retired=true").is_empty() and mill.keys_out() == 0
+    expect mill.rows("holdings?retired=true", ["serial"]).is_empty() and mill.keys_out() == 0
     expect refusal(mill.locksmith.delete("/patterns/MH-A")) == "409 pattern_in_use"
   })
 }
@@ -231,7 +224,7 @@ test "a key that's written off keeps its place until it's returned, since it may
     _ = (mill.issue("S-1"), mill.issue("S-2"), send_event(mill.owner, "S-1", "lost"))
     expect mill.write_off("S-1").status() == 200
     for _ in 0..2 {
-      expect mill.serials("holdings") == ["S-2"] and mill.keys_out() == 1
+      expect mill.rows("holdings", ["serial"]) == ["S-2"] and mill.keys_out() == 1
       expect refusal(mill.issue("S-3")) == "409 limit_reached"
       kill()
       start([])
@@ -280,6 +273,6 @@ test "whatever fails, a write-off is saved whole or not at all, and a retry fini
     }
 
     expect send_event(owner, "A-2", "written-off").text_at("written_off.by.name") == "olga"
-    expect mill.serials("holdings?retired=true") == ["A-3", "A-1"] and mill.keys_out() == 2
+    expect mill.rows("holdings?retired=true", ["serial"]) == ["A-3", "A-1"] and mill.keys_out() == 2
   })
 }

@@ -2,7 +2,7 @@
 // every answer. The model calls none of the server's code.
 import server/scenarios { kill, start }
 import ./scenes {
-  ask, delete_order, new_site, put_limit, put_order, refusal, send_approval, send_event, send_issue,
+  ask, delete_order, new_site, outcome, put_limit, put_order, send_approval, send_event, send_issue,
   send_retirement, sign_up, Site, with_server,
 }
 
@@ -84,7 +84,7 @@ fn Model.approve(edit self, at: Int, signer: Signer) -> Text {
   if request.approver is not none and not request.has_lapsed { return "409 already_approved" }
   request.approver = signer
   request.has_lapsed = false
-  "ok"
+  "200"
 }
 
 fn Model.issue(edit self, at: Int, serial: Serial) -> Text {
@@ -96,7 +96,7 @@ fn Model.issue(edit self, at: Int, serial: Serial) -> Text {
 
   @keys[serial] = Issued { code, holder }
   _ = @waiting.remove(at)
-  "ok"
+  "201"
 }
 
 fn Model.record(edit self, serial: Serial, event: Event) -> Text {
@@ -109,14 +109,14 @@ fn Model.record(edit self, serial: Serial, event: Event) -> Text {
 
   if not earlier.contains(key.status) { return "409 key_is_{key.status}" }
   key.status = event.name
-  "ok"
+  "200"
 }
 
 fn Model.write_off(edit self, serial: Serial) -> Text {
   edit key = @keys.get(serial) else return "404 not_found"
   if key.status != "lost" { return "409 key_is_{key.status}" }
   key.status = "written_off"
-  "ok"
+  "200"
 }
 
 fn Model.remove(edit self, signer: Signer) -> Text {
@@ -126,13 +126,13 @@ fn Model.remove(edit self, signer: Signer) -> Text {
     if request.approver == signer { request.has_lapsed = true }
   }
 
-  "ok"
+  "204"
 }
 
 fn Model.add_pattern(edit self, code: Code) -> Text {
   if @limits.has(code) { return "409 pattern_taken" }
   @limits[code] = 0
-  "ok"
+  "201"
 }
 
 fn Model.remove_pattern(edit self, code: Code) -> Text {
@@ -144,20 +144,20 @@ fn Model.remove_pattern(edit self, code: Code) -> Text {
   if @retired.has(code) or @ordered.has(code.other()) { return "409 pattern_in_use" }
 
   _ = (@limits.swap_remove(code), @ordered.swap_remove(code))
-  "ok"
+  "204"
 }
 
 fn Model.replace(edit self, code: Code) -> Text {
   if @limits.size < 2 { return "404 not_found" }
   if not @retired.is_empty() { return "409 pattern_retired" }
   _ = @ordered.add(code)
-  "ok"
+  "200"
 }
 
 fn Model.cancel(edit self, code: Code) -> Text {
   if @closed(code) is some(reason) { return reason }
   _ = @ordered.swap_remove(code)
-  "ok"
+  "204"
 }
 
 // Why the pattern can't be asked for or changed.
@@ -184,7 +184,7 @@ fn Model.retire(edit self, code: Code) -> Text {
 
   @waiting.retain(request => request.code != code)
   _ = @retired.add(code)
-  "ok"
+  "200"
 }
 
 // Gives each new request the id of one that the server made for its holder.
@@ -204,17 +204,13 @@ fn Model.approve_all(edit self, signer: Signer) -> Text {
   earlier = copy @waiting
   for at in 0..earlier.size {
     answer = @approve(at, signer)
-    if answer != "ok" {
+    if answer != "200" {
       @waiting = earlier
       return answer
     }
   }
 
-  "ok"
-}
-
-fn outcome(reply: scenarios.Reply) -> Text {
-  if reply.status() < 300 { "ok" } else { refusal(reply) }
+  "204"
 }
 
 // What a reply shows of a pattern has to account for every counted key. `at` is where it is.
@@ -279,7 +275,7 @@ fn compare(steps: [Step]) {
         expect outcome(put_limit(mill.owner, code.name, limit)) == reason
       }
       :set_limit(code, limit) => {
-        expect model.outcome_for(code, put_limit(mill.owner, code.name, limit)) == "ok"
+        expect model.outcome_for(code, put_limit(mill.owner, code.name, limit)) == "200"
         model.limits[code] = limit
       }
       :add_pattern(code) => {

@@ -1,7 +1,7 @@
 import tasks
 import server/scenarios { anonymous }
 import ./scenes {
-  ask, mill_house, new_site, put_limit, refusal, send_event, send_issue, sign_up, Site, with_server,
+  ask, mill_house, new_site, put_limit, refusal, send_event, send_issue, sign_up, with_server,
 }
 
 with scenarios
@@ -129,15 +129,8 @@ test "of a removal and a request that arrive at once, just one succeeds" {
 
 // ## What counts against the limit
 
-// Each pattern's `unreturned` and `written_off`.
-fn counts(site: Site) -> List<(Int, Int)> {
-  page = site.list("patterns")
-  List.filled_by(page.int_at("items.size"), at => {
-    (page.int_at("items.{at}.unreturned"), page.int_at("items.{at}.written_off"))
-  })
-}
-
 test "a pattern shows the written-off key that takes its last place" {
+  counts = ["unreturned", "written_off"]
   with_server(() => {
     mill = mill_house()
     _ = (mill.add_pattern("MH-B"), put_limit(mill.owner, "MH-B", 9))
@@ -145,9 +138,9 @@ test "a pattern shows the written-off key that takes its last place" {
     expect limited.int_at("unreturned") == 0 and limited.int_at("written_off") == 0
 
     _ = (mill.issue("A-1", "Bo"), send_event(mill.owner, "A-1", "lost"))
-    expect counts(mill) == [(1, 0), (0, 0)]
+    expect mill.rows("patterns", counts) == ["1 0", "0 0"]
     _ = send_event(mill.owner, "A-1", "written-off")
-    expect counts(mill) == [(0, 1), (0, 0)]
+    expect mill.rows("patterns", counts) == ["0 1", "0 0"]
 
     id = mill.approved_request("Cy")
     refused = send_issue(mill.locksmith, id, "A-2", "Cy")
@@ -155,8 +148,8 @@ test "a pattern shows the written-off key that takes its last place" {
     expect refused.text_at("message").contains("lost and written-off keys")
 
     _ = send_event(mill.locksmith, "A-1", "returned")
-    expect counts(mill) == [(0, 0), (0, 0)]
+    expect mill.rows("patterns", counts) == ["0 0", "0 0"]
     expect send_issue(mill.locksmith, id, "A-2", "Cy").status() == 201
-    expect counts(mill) == [(1, 0), (0, 0)]
+    expect mill.rows("patterns", counts) == ["1 0", "0 0"]
   })
 }

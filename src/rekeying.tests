@@ -223,12 +223,7 @@ test "of a retirement and a change to its order that arrive at once, just one su
 
 // The open requests, sorted, as in "Di MH-B pending".
 fn waiting(site: Site) -> List<Text> {
-  page = site.list("requests")
-  List
-    .filled_by(page.int_at("items.size"), at => {
-      ["holder", "pattern", "status"].map(field => page.text_at("items.{at}.{field}")).join(" ")
-    })
-    .sorted()
+  site.rows("requests", ["holder", "pattern", "status"]).sorted()
 }
 
 test "each held key gets a pending request for the replacement, and neither limit changes" {
@@ -381,17 +376,13 @@ test "each replacement key needs an approval, room under the limit and a new ser
       expect send_issue(mill.locksmith, ids[at], "B-{at + 1}", holder).status() == 201
     }
 
-    expect serials(mill.list("holdings")) == ["B-3", "B-1", "B-2"]
+    expect mill.rows("holdings", ["serial"]) == ["B-3", "B-1", "B-2"]
     expect send_event(mill.locksmith, "A-3", "returned").status() == 200
-    expect serials(mill.list("holdings?retired=true")) == ["A-5", "A-1", "A-2"]
+    expect mill.rows("holdings?retired=true", ["serial"]) == ["A-5", "A-1", "A-2"]
     for at in 0..2 {
       expect mill.list("patterns").int_at("items.{at}.unreturned") == 3
     }
   })
-}
-
-fn serials(page: scenarios.Reply) -> List<Text> {
-  List.filled_by(page.int_at("items.size"), at => page.text_at("items.{at}.serial"))
 }
 
 test "a holder gets no second key because their accent was typed another way" {
@@ -432,11 +423,11 @@ fn expect_replaced(mill: Site, prefix: Str, holdings: [Holding]) {
     if not holding.is_of_replacement { _ = had.add(name) }
   }
 
-  (earlier, history) = (mill.open_ids(), mill.every_row("keys?", "holder", 50))
+  (earlier, history) = (mill.open_ids(), mill.rows("keys", ["holder"]))
   expect former.rekey(next.pattern).status() == 200
   added = mill.open_ids().filter(id => not earlier.has(id))
   names = added.map(id => mill.owner.get("/requests/{id}").text_at("holder"))
-  expect names.all(name => had.has(name)) and mill.every_row("keys?", "holder", 50) == history
+  expect names.all(name => had.has(name)) and mill.rows("keys", ["holder"]) == history
   for row, own in scenes.holder_spellings {
     expect names.count(name => own.has(name)) == max(lacking[row], 0)
   }

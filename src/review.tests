@@ -1,5 +1,5 @@
 import unicode
-import server/scenarios { kill, start, TestClient }
+import server/scenarios { kill, start }
 import ./names { search_form }
 import ./scenes { ask, new_site, put_limit, register_building, send_event, Site, with_server }
 
@@ -19,33 +19,19 @@ fn site_with_keys() -> Site {
   mill
 }
 
-// Reads every page, two keys at a time. `path` ends with ? or &.
-fn listed(client: TestClient, path: Str) -> Text {
-  var found = List<Text>(), from = ""
-  loop {
-    page = client.get("{path}limit=2&from={from}")
-    for at in 0..page.int_at("items.size") {
-      found.push("{page.text_at("items.{at}.serial")} {page.text_at("items.{at}.status")}")
-    }
-
-    if page.json_at("next") == "null" { return found.join(", ") }
-    from = page.text_at("next")
-  }
-}
-
 test "the owner sees the keys that are out, by holder" {
   with_server(() => {
     mill = site_with_keys()
-    expect listed(mill.owner, "{mill.path()}/holdings?") == "S-1 held, S-3 lost, S-2 held, S-0 held"
-    expect listed(mill.owner, "{mill.path()}/holdings?holder=ANN&") == "S-1 held, S-3 lost"
-    expect listed(mill.owner, "{mill.path()}/holdings?holder=Bo&") == ""
+    expect mill.keys_in("holdings") == "S-1 held, S-3 lost, S-2 held, S-0 held"
+    expect mill.keys_in("holdings?holder=ANN") == "S-1 held, S-3 lost"
+    expect mill.keys_in("holdings?holder=Bo") == ""
   })
 }
 
 test "the history keeps the keys that were returned or destroyed" {
   with_server(() => {
     mill = site_with_keys()
-    expect listed(mill.owner, "{mill.path()}/keys?")
+    expect mill.keys_in("keys")
       == "S-0 held, S-1 held, S-2 held, S-3 lost, S-4 returned, S-5 destroyed"
   })
 }
@@ -58,8 +44,7 @@ test "a holder's keys are all found, though the name was pasted with characters 
       expect mill.issue("S-{at}", holder).status() == 201
     }
 
-    expect listed(mill.owner, "{mill.path()}/holdings?holder=Hana+Ito&")
-      == "S-0 held, S-1 held, S-2 held, S-3 held"
+    expect mill.keys_in("holdings?holder=Hana+Ito") == "S-0 held, S-1 held, S-2 held, S-3 held"
   })
 }
 
@@ -108,8 +93,7 @@ test "a Turkish holder's keys are all found, though the name was typed in capita
       expect mill.issue("S-{at}", holder).status() == 201
     }
 
-    expect listed(mill.owner, "{mill.path()}/holdings?holder={"Ali Yılmaz".percent_encode()}&")
-      == "S-0 held, S-1 held"
+    expect mill.keys_in("holdings?holder={"Ali Yılmaz".percent_encode()}") == "S-0 held, S-1 held"
   })
 }
 
@@ -146,15 +130,14 @@ test "a search finds O'Neil by any apostrophe, but an issue needs the approved o
       expect mill.issue("S-{at}", holder).status() == 201
     }
 
-    search = "{mill.path()}/holdings?holder="
     for typed in ["pat o'neil", "PAT O’NEIL", "Pat OʼNeil", "Pat O‘Neil"] {
-      found = mill.owner.get("{search}{typed.percent_encode()}")
+      found = mill.list("holdings?holder={typed.percent_encode()}")
       expect found.int_at("items.size") == 2
       expect found.text_at("items.0.holder") == "Pat O'Neil"
       expect found.text_at("items.1.holder") == "Pat O’Neil"
     }
 
-    expect listed(mill.owner, "{search}Pat+ONeil&") == "S-2 held"
+    expect mill.keys_in("holdings?holder=Pat+ONeil") == "S-2 held"
 
     _ = put_limit(mill.owner, "MH-A", 4)
     issued =
@@ -175,7 +158,7 @@ test "a name is stored as it was typed, and a search tells one hyphen from anoth
     for (serial, typed, _) in holders { expect mill.issue(serial, typed).status() == 201 }
     for (serial, typed, sought) in holders {
       expect mill.owner.get("/keys/{serial}").text_at("holder") == typed
-      expect mill.every_row("keys?holder={sought.percent_encode()}", "serial", 50) == [serial]
+      expect mill.rows("keys?holder={sought.percent_encode()}", ["serial"]) == [serial]
     }
   })
 }
@@ -196,21 +179,21 @@ test "just three other characters are taken for an apostrophe, wherever they are
 test "a retired pattern's keys move to the retired list, and are otherwise as they were" {
   with_server(() => {
     mill = scenes.before_rekeying()
-    (holdings, out) = ("{mill.path()}/holdings?", "A-3 lost, A-5 held, A-1 held, A-2 held")
-    history = listed(mill.owner, "{mill.path()}/keys?")
-    expect listed(mill.owner, holdings) == out
-    expect listed(mill.owner, "{holdings}retired=true&") == ""
+    out = "A-3 lost, A-5 held, A-1 held, A-2 held"
+    history = mill.keys_in("keys")
+    expect mill.keys_in("holdings") == out
+    expect mill.keys_in("holdings?retired=true") == ""
     expect not mill.owner.get("/keys/A-1").contains("retired")
 
     stamp = mill.rekey("MH-B").json_at("retired")
     for _ in 0..2 {
-      for query in ["", "retired=false&", "holder=hana&"] {
-        expect listed(mill.owner, "{holdings}{query}") == ""
+      for query in ["", "?retired=false", "?holder=hana"] {
+        expect mill.keys_in("holdings{query}") == ""
       }
 
-      expect listed(mill.owner, "{holdings}retired=true&") == out
-      expect listed(mill.owner, "{holdings}retired=true&holder=hana&") == "A-1 held, A-2 held"
-      expect listed(mill.owner, "{mill.path()}/keys?") == history
+      expect mill.keys_in("holdings?retired=true") == out
+      expect mill.keys_in("holdings?retired=true&holder=hana") == "A-1 held, A-2 held"
+      expect mill.keys_in("keys") == history
       expect mill.owner.get("/keys/A-1").json_at("retired") == stamp
       expect mill.list("keys").json_at("items.3.retired") == stamp
       expect mill.list("holdings?retired=true").json_at("items.0.retired") == stamp
@@ -223,7 +206,7 @@ test "a retired pattern's keys move to the retired list, and are otherwise as th
       expect recorded.text_at("status") == event and recorded.json_at("retired") == stamp
     }
 
-    expect listed(mill.owner, "{holdings}retired=true&holder=hana&") == "A-2 held"
+    expect mill.keys_in("holdings?retired=true&holder=hana") == "A-2 held"
   })
 }
 
@@ -235,10 +218,9 @@ test "each list's pages are full, though the other's keys lie between their own"
       expect Site { ..mill, pattern: "MH-B" }.issue("B-{at}", holder).status() == 201
     }
 
-    holdings = "{mill.path()}/holdings?"
-    expect listed(mill.owner, holdings) == "B-0 held, B-1 held, B-2 held, B-3 held"
-    expect listed(mill.owner, "{holdings}holder=hana&") == "B-2 held"
-    expect listed(mill.owner, "{holdings}retired=true&") == "A-3 lost, A-5 held, A-1 held, A-2 held"
+    expect mill.keys_in("holdings") == "B-0 held, B-1 held, B-2 held, B-3 held"
+    expect mill.keys_in("holdings?holder=hana") == "B-2 held"
+    expect mill.keys_in("holdings?retired=true") == "A-3 lost, A-5 held, A-1 held, A-2 held"
     for retired in [true, false] {
       page = mill.list("holdings?limit=4&retired={retired}")
       expect page.int_at("items.size") == 4 and page.json_at("next") == "null"
@@ -253,11 +235,11 @@ test "each list's pages are full, though the other's keys lie between their own"
 // MH-A has been retired. Of its keys, Hana's A-1 is written off and her A-2 is returned, and Di
 // holds A-3. Each has an approved request for MH-B. Olga's Shed has a key and a request for Hana.
 fn after_hana_left() -> Site {
-  mill = scenes.mill_house()
+  mill = scenes.with_two_patterns()
   shed_id = register_building(mill.locksmith, "Shed", "olga").text_at("id")
   shed = Site { ..mill, id: shed_id, pattern: "SHED-A" }
-  _ = (mill.add_pattern("MH-B"), shed.add_pattern("SHED-A"), shed.appoint("sam"))
-  for code in ["MH-A", "MH-B", "SHED-A"] { expect put_limit(mill.owner, code, 9).status() == 200 }
+  _ = (shed.add_pattern("SHED-A"), shed.appoint("sam"))
+  expect put_limit(mill.owner, "SHED-A", 9).status() == 200
   expect shed.issue("S-1", "Hana").status() == 201
   _ = shed.approved_request("Hana")
 
@@ -279,12 +261,12 @@ test "a search finds a leaver's written-off key and open request, which the hold
   with_server(() => {
     (mill, olaf) = (after_hana_left(), scenes.sign_up("olaf"))
     for retired in [false, true] {
-      expect listed(mill.owner, "{mill.path()}/holdings?retired={retired}&holder=hana&") == ""
+      expect mill.keys_in("holdings?retired={retired}&holder=hana") == ""
     }
 
-    expect listed(mill.owner, "{mill.path()}/keys?holder=hana&") == "A-1 written_off, A-2 returned"
+    expect mill.keys_in("keys?holder=hana") == "A-1 written_off, A-2 returned"
     for size in [1, 50] {
-      expect mill.every_row("keys?holder=hana", "serial", size) == ["A-1", "A-2"]
+      expect mill.rows("keys?holder=hana", ["serial"], size) == ["A-1", "A-2"]
     }
 
     hers = mill.list("requests?holder=HANA")
@@ -366,7 +348,7 @@ test "a search of any list gives all of that holder's rows and nobody else's, in
     if is_rekeyed { _ = (mill.add_pattern("NEXT"), mill.rekey("NEXT")) }
 
     for (list, field) in searchable {
-      (ids, names) = (mill.every_row(list, field, 50), mill.every_row(list, "holder", 50))
+      (ids, names) = (mill.rows(list, [field]), mill.rows(list, ["holder"]))
       for holder in Holder.all {
         var theirs = List<Text>()
         for at, name in names {
@@ -374,7 +356,7 @@ test "a search of any list gives all of that holder's rows and nobody else's, in
         }
 
         search = "{list}&holder={holder.spellings[typed].percent_encode()}"
-        expect mill.every_row(search, field, size) == theirs
+        expect mill.rows(search, [field], size) == theirs
       }
     }
   })
@@ -385,14 +367,13 @@ test "a search of any list gives all of that holder's rows and nobody else's, in
 test "a search finds a name that was pasted with a direction mark, a tab or a line break" {
   with_server(() => {
     mill = after_hana_left()
-    keys = "{mill.path()}/keys?holder="
     for pasted in ["Hana%E2%80%8E", "%E2%80%AAHana%E2%80%AC", "Hana%09", "Hana%0D%0A"] {
-      expect listed(mill.owner, "{keys}{pasted}&") == "A-1 written_off, A-2 returned"
+      expect mill.keys_in("keys?holder={pasted}") == "A-1 written_off, A-2 returned"
     }
 
-    expect mill.every_row("requests?holder=Di%E2%80%8F", "holder", 50) == ["Di"]
-    expect mill.every_row("holdings?retired=true&holder=Di%E2%80%8F", "serial", 50) == ["A-3"]
-    expect listed(mill.owner, "{keys}Ha%09na&") == ""
+    expect mill.rows("requests?holder=Di%E2%80%8F", ["holder"]) == ["Di"]
+    expect mill.rows("holdings?retired=true&holder=Di%E2%80%8F", ["serial"]) == ["A-3"]
+    expect mill.keys_in("keys?holder=Ha%09na") == ""
 
     stored = ask(mill.owner, "MH-B", "Hana\u{200e}")
     expect stored.status() == 400 and stored.text_at("message").contains("direction marks")
@@ -422,8 +403,8 @@ test "every search takes any gap for a space and ignores any direction mark" {
       search = "{list}&holder="
       for char in gaps + unseen {
         (around, inside) = ("{char}{longest}{char}", longest.replace(" ", "{char}"))
-        expect mill.every_row(search + around.percent_encode(), field, 50).size == 1
-        expect mill.every_row(search + inside.percent_encode(), field, 50).size
+        expect mill.rows(search + around.percent_encode(), [field]).size == 1
+        expect mill.rows(search + inside.percent_encode(), [field]).size
           == if gaps.has(char) { 1 } else { 0 }
         expect mill.list(search + "{char}".percent_encode()).status()
           == if gaps.has(char) { 400 } else { 200 }

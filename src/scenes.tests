@@ -35,12 +35,16 @@ pub fn new_locksmith(name: Str) -> TestClient {
 // The status and the error's code, as in "409 limit_reached".
 pub fn refusal(reply: Reply) -> Text { "{reply.status()} {reply.text_at("error")}" }
 
+// Like `refusal`, but a success gives just its status, as in "201".
+pub fn outcome(reply: Reply) -> Text {
+  if reply.status() < 300 { "{reply.status()}" } else { refusal(reply) }
+}
+
 pub fn register_building(by: TestClient, name: Str, owner: Str) -> Reply {
   by.post("/buildings", json.object().put("name", name).put("owner", owner).finish())
 }
 
-// A building, and a person in each part. They're called NAME-owner, NAME-signatory and so on. Its
-// pattern is NAME-A, with a limit of 2.
+// A building, one of its patterns, and a person in each part.
 pub data Site {
   id: Text,
   pattern: Text,
@@ -49,26 +53,29 @@ pub data Site {
   locksmith: TestClient,
 }
 
-pub fn new_site(name: Str) -> Site {
-  (owner, signatory) = (sign_up("{name}-owner"), sign_up("{name}-signatory"))
-  locksmith = new_locksmith("{name}-locksmith")
-  id = register_building(locksmith, "{name} House", owner.name).text_at("id")
-  site = Site { id, pattern: "{name}-A".upper_ascii(), owner, signatory, locksmith }
+// `people` are the names of the owner, the signatory and the locksmith.
+fn set_up_site(building: Str, people: [Str; 3], pattern: Str, limit: Int) -> Site {
+  (owner, signatory, locksmith) = (sign_up(people[0]), sign_up(people[1]), new_locksmith(people[2]))
+  id = register_building(locksmith, building, owner.name).text_at("id")
+  site = Site { id, pattern, owner, signatory, locksmith }
   expect site.appoint(signatory.name).status() == 204
-  expect site.add_pattern(site.pattern).status() == 201
-  expect put_limit(site.owner, site.pattern, 2).status() == 200
+  expect site.add_pattern(pattern).status() == 201
+  expect put_limit(owner, pattern, limit).status() == 200
   site
 }
 
-// Olga owns Mill House, and Sam signs for it. Its pattern is MH-A, with a limit of 3.
+// For a scene that may have several buildings, so everything is named after `name`.
+pub fn new_site(name: Str) -> Site {
+  set_up_site(
+    "{name} House",
+    ["{name}-owner", "{name}-signatory", "{name}-locksmith"],
+    pattern: "{name}-A".upper_ascii(),
+    limit: 2,
+  )
+}
+
 pub fn mill_house() -> Site {
-  (owner, signatory, locksmith) = (sign_up("olga"), sign_up("sam"), new_locksmith("lou"))
-  id = register_building(locksmith, "Mill House", "olga").text_at("id")
-  site = Site { id, pattern: "MH-A", owner, signatory, locksmith }
-  expect site.appoint("sam").status() == 204
-  expect site.add_pattern("MH-A").status() == 201
-  expect put_limit(owner, "MH-A", 3).status() == 200
-  site
+  set_up_site("Mill House", ["olga", "sam", "lou"], pattern: "MH-A", limit: 3)
 }
 
 // Mill House, with a limit of 9 for each of MH-A and MH-B.
@@ -99,16 +106,29 @@ pub fn Site.list(self, name: Str) -> Reply { @owner.get("{@path()}/{name}") }
 pub fn Site.appoint(self, name: Str) -> Reply { @owner.put("{@path()}/signatories/{name}", "") }
 pub fn Site.remove(self, name: Str) -> Reply { @owner.delete("{@path()}/signatories/{name}") }
 
-// One field of each row of a list, which is read in pages of `size`. `query` has a ? in it.
-pub fn Site.every_row(self, query: Str, field: Str, size: Int) -> List<Text> {
-  var found = List<Text>(), from = ""
+// Those fields of each row on every page of a list, as in "Di MH-B pending". `list` may have a
+// query.
+pub fn Site.rows(self, list: Str, fields: [Str], page_size: Int = 50) -> List<Text> {
+  separator = if list.contains("?") { "&" } else { "?" }
+  first = "{list}{separator}limit={page_size}"
+  var found = List<Text>(), page = @list(first)
   loop {
-    page = @list("{query}&limit={size}&from={from}")
-    for at in 0..page.int_at("items.size") { found.push(page.text_at("items.{at}.{field}")) }
+    for at in 0..page.int_at("items.size") {
+      found.push(fields.map(field => page.text_at("items.{at}.{field}")).join(" "))
+    }
+
     if page.json_at("next") == "null" { return found }
-    from = page.text_at("next")
+    page = @list("{first}&from={page.text_at("next")}")
   }
 }
+
+// As in "S-1 held, S-3 lost". The pages are small, so that even a short list has several.
+pub fn Site.keys_in(self, list: Str) -> Text {
+  @rows(list, ["serial", "status"], page_size: 2).join(", ")
+}
+
+// The ids of the open requests, oldest first.
+pub fn Site.open_ids(self) -> List<Text> { @rows("requests", ["id"]) }
 
 pub fn Site.add_pattern(self, code: Str) -> Reply {
   @locksmith.post("{@path()}/patterns", json.object().put("code", code).finish())
@@ -146,12 +166,6 @@ pub fn send_approval(by: TestClient, request: Str) -> Reply {
 
 pub fn Site.approve_together(self, by: TestClient, requests: List<Text>) -> Reply {
   by.post("{@path()}/approve", json.object().put("requests", requests).finish())
-}
-
-// The ids on the first page of open requests, oldest first.
-pub fn Site.open_ids(self) -> List<Text> {
-  page = @list("requests?limit=200")
-  List.filled_by(page.int_at("items.size"), at => page.text_at("items.{at}.id"))
 }
 
 // Returns its id.
