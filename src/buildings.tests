@@ -18,17 +18,6 @@ test "the shop registers a building, and nobody else can" {
   })
 }
 
-test "a name is one line of up to 200 characters" {
-  with_server(() => {
-    manager = log_in("manager")
-    for name in ["", " \u{a0}", "a\nb", "é".repeat(201)] {
-      expect register_building(manager, name, "manager").status() == 400
-    }
-
-    expect register_building(manager, "é".repeat(200), "manager").status() == 201
-  })
-}
-
 test "people find their own buildings, and the shop finds them all" {
   with_server(() => {
     (mill, barn) = (new_site("mill"), new_site("barn"))

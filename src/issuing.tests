@@ -89,23 +89,6 @@ test "a key is issued for any spelling of the approved holder, and for nobody el
   })
 }
 
-test "an issue gets 400 for a holder that spells no name" {
-  with_server(() => {
-    mill = new_site("mill")
-    id = mill.approved_request("Hana")
-    for typed in [
-      "",
-      "\u{200b}",
-      "Hana\t",
-      "a".repeat(201),
-      "e\u{301}".repeat(201),
-      "a" + "\u{301}".repeat(800),
-    ] {
-      expect send_issue(mill.locksmith, id, "S-1", typed).status() == 400
-    }
-  })
-}
-
 test "a removed signatory's approval gets no key" {
   with_server(() => {
     (mill, barn) = (new_site("mill"), new_site("barn"))

@@ -101,6 +101,31 @@ pub fn before_rekeying() -> Site {
   mill
 }
 
+// MH-A has been retired. Of its keys, Hana's A-1 is written off and her A-2 is returned, and Di
+// holds A-3. Each has an approved request for MH-B. Olga's Shed has a key and a request for Hana.
+pub fn after_hana_left() -> Site {
+  mill = with_two_patterns()
+  shed_id = register_building(mill.locksmith, "Shed", "olga").text_at("id")
+  shed = Site { ..mill, id: shed_id, pattern: "SHED-A" }
+  _ = (shed.add_pattern("SHED-A"), shed.appoint("sam"))
+  expect put_limit(mill.owner, "SHED-A", 9).status() == 200
+  expect shed.issue("S-1", "Hana").status() == 201
+  _ = shed.approved_request("Hana")
+
+  for at, holder in ["Hana", "Hana", "Di"] {
+    expect mill.issue("A-{at + 1}", holder).status() == 201
+  }
+
+  for event in ["lost", "written-off"] {
+    expect send_event(mill.owner, "A-1", event).status() == 200
+  }
+
+  expect mill.rekey("MH-B").int_at("new_requests") == 2
+  expect mill.approve_together(mill.signatory, mill.open_ids()).status() == 204
+  expect send_event(mill.locksmith, "A-2", "returned").status() == 200
+  mill
+}
+
 pub fn Site.path(self) -> Text { "/buildings/{@id}" }
 pub fn Site.list(self, name: Str) -> Reply { @owner.get("{@path()}/{name}") }
 pub fn Site.appoint(self, name: Str) -> Reply { @owner.put("{@path()}/signatories/{name}", "") }
@@ -126,6 +151,15 @@ pub fn Site.rows(self, list: Str, fields: [Str], page_size: Int = 50) -> List<Te
 pub fn Site.keys_in(self, list: Str) -> Text {
   @rows(list, ["serial", "status"], page_size: 2).join(", ")
 }
+
+// Every list that has holders, with the field that tells its rows apart. `&holder=` can follow
+// each.
+pub const searchable: List<(Text, Text)> = [
+  ("keys?", "serial"),
+  ("requests?", "id"),
+  ("holdings?retired=false", "serial"),
+  ("holdings?retired=true", "serial"),
+]
 
 // The ids of the open requests, oldest first.
 pub fn Site.open_ids(self) -> List<Text> { @rows("requests", ["id"]) }
