@@ -1,7 +1,7 @@
 // An owner and the manager can still stop keys from being issued once the store is full. A scene
 // can't show that: it has no memory limit, and its full disk refuses every write.
 import exec
-import ./built { add_building, ensure, fill_store, sign_in, start, status_of }
+import ./built { ensure, fill_store, new_site, sign_in, start, status_of, stop }
 
 fn main() {
   // With under 112M, the library keeps no memory for checking a password.
@@ -10,11 +10,8 @@ fn main() {
   var owner = sign_in("/join", "olga")
   (signatory, locksmith) = (sign_in("/join", "sam"), sign_in("/join", "lou"))
   ensure(status_of(shop, "PUT", "/locksmiths/lou") == 204, "no locksmith")
-  mill = add_building(shop, "olga", "A")
-  ensure(status_of(owner, "PUT", "/patterns/A/limit", `{"limit":2}`) == 200, "no limit")
-  ensure(status_of(owner, "PUT", "/buildings/{mill}/signatories/sam") == 204, "no signatory")
-  ensure(status_of(shop, "POST", "/buildings/{mill}/patterns", `{"code":"Z"}`) == 201, "no pattern")
-  ensure(status_of(owner, "PUT", "/patterns/A/replacement", `{"code":"Z"}`) == 200, "no order")
+  mill = new_site(shop, owner, ["A", "Z"], limit: 2, signatory: "sam")
+  mill.order("A", "Z")
 
   fill_store(shop, owner, "olga")
   owner = sign_in("/login", "olga")  // A token lasts 30 days, so hers may well have ended.
@@ -27,16 +24,16 @@ fn main() {
   ensure(cancelled == 204, "a full store kept an order")
 
   removed =
-    status_of(owner, "DELETE", "/buildings/{mill}/signatories/sam", idempotency_key: "remove")
+    status_of(owner, "DELETE", "/buildings/{mill.id}/signatories/sam", idempotency_key: "remove")
   ensure(removed == 204, "a full store stopped a removal")
-  ensure(status_of(signatory, "GET", "/buildings/{mill}") == 404, "the signatory is still there")
+  ensure(status_of(signatory, "GET", "/buildings/{mill.id}") == 404, "the signatory is still there")
 
   dismissed = status_of(shop, "DELETE", "/locksmiths/lou", idempotency_key: "dismiss")
   ensure(dismissed == 204, "a full store stopped a dismissal")
-  ensure(status_of(locksmith, "GET", "/buildings/{mill}") == 404, "the locksmith is still there")
+  ensure(status_of(locksmith, "GET", "/buildings/{mill.id}") == 404, "the locksmith is still there")
 
   passwords = `{"old_password":"a long password","new_password":"a new password"}`
   ensure(status_of(owner, "POST", "/password", passwords) == 200, "a full store kept a password")
-  ensure(status_of(owner, "GET", "/buildings/{mill}") == 401, "the earlier token still works")
-  ensure(exec.stop(server, :term, 10s) is :exited(0), "the server didn't stop cleanly")
+  ensure(status_of(owner, "GET", "/buildings/{mill.id}") == 401, "the earlier token still works")
+  stop(server)
 }

@@ -1,80 +1,16 @@
 // Rekeying at the quota of open requests, which is too large for a scene.
-import exec
 import json { Json }
 import tasks
-import web
-import ./built { ensure, Made, sign_in, start, status_of }
+import ./built { approve, ensure, Listed, new_site, sign_in, Site, start, status_of, stop }
 
-data Retired is Json { new_requests: Int }
-data Refusal is Json { error: Text }
-data Listed is Json { id: Text?, holder: Text }
-data Page is Json { items: List<Listed>, next: Text? }
 data Pattern { out: Int, written_off: Int }
 Pattern is Json { out as "unreturned" }
 data Patterns is Json { items: List<Pattern> }
 
-// Olga owns the building, and signs for it.
-data Site { id: Text, shop: web.Client, owner: web.Client }
-
-fn new_site(shop: web.Client, owner: web.Client, patterns: [Str]) -> Site {
-  id = shop.post_json<Made>("/buildings", `{"name":"Mill House","owner":"olga"}`).id
-  ensure(status_of(owner, "PUT", "/buildings/{id}/signatories/olga") == 204, "no signatory")
-  for code in patterns {
-    new_pattern = json.object().put("code", code).finish()
-    ensure(status_of(shop, "POST", "/buildings/{id}/patterns", new_pattern) == 201, "no pattern")
-    limit = status_of(owner, "PUT", "/patterns/{code}/limit", `{"limit":10000}`)
-    ensure(limit == 200, "no limit")
-  }
-
-  Site { id, shop, owner }
-}
-
-// Returns the request's id.
-fn Site.ask(self, pattern: Str, holder: Str) -> Text {
-  new_request = json.object().put("pattern", pattern).put("holder", holder).finish()
-  @owner.post_json<Made>("/requests", new_request).id
-}
-
-fn Site.approve_together(self, ids: [Text]) {
-  for batch in ids.chunks(200) {
-    body = json.object().put("requests", copy batch).finish()
-    ensure(status_of(@owner, "POST", "/buildings/{@id}/approve", body) == 204, "no approvals")
-  }
-}
-
-// Every page of the building's "requests", "holdings" or "keys".
-fn Site.list(self, name: Str, retired: Bool = false) -> List<Listed> {
-  var items = List<Listed>(), from = ""
-  loop {
-    page = @owner.get_json<Page>("/buildings/{@id}/{name}?retired={retired}&limit=200&from={from}")
-    items.extend(page.items)
-    from = page.next else return items
-  }
-}
-
-fn Site.issue(self, request: Str, serial: Str, holder: Str) {
-  key = json.object().put("serial", serial).put("holder", holder).finish()
-  ensure(status_of(@shop, "POST", "/requests/{request}/issue", key) == 201, "no key")
-}
-
-fn Site.order(self, pattern: Str, replacement: Str) {
-  order = json.object().put("code", replacement).finish()
-  ensure(status_of(@owner, "PUT", "/patterns/{pattern}/replacement", order) == 200, "no order")
-}
-
-// The number of new requests, or the refusal, as in "409 not_ordered".
-fn Site.retire(self, pattern: Str, replacement: Str) -> Text {
-  body = json.object().put("replacement", replacement).finish()
-  request = web.Request { method: "POST", body: :bytes("application/json", body) }
-  :response(reply) = @shop.send("/patterns/{pattern}/retire", request) else panic("no answer")
-  if reply.status == 200 { return "{json.decode<Retired>(reply.body).new_requests}" }
-  "{reply.status} {json.decode<Refusal>(reply.body).error}"
-}
-
 fn check_quota(mill: Site) {
   for at, holder in ["Hana", "Hana", "Bo", "Cy", "Di"] {
     id = mill.ask("MH-A", holder)
-    ensure(status_of(mill.owner, "POST", "/requests/{id}/approve") == 200, "no approval")
+    approve(mill.owner, id)
     mill.issue(id, "A-{at + 1}", holder)
   }
 
@@ -140,9 +76,9 @@ fn check_write_offs(tower: Site) {
 fn main() {
   server = start()
   (shop, owner) = (sign_in("/login", "manager"), sign_in("/join", "olga"))
-  check_quota(new_site(shop, owner, ["MH-A", "MH-B", "MH-C"]))
-  tower = new_site(shop, owner, ["A", "B", "C"])
+  check_quota(new_site(shop, owner, ["MH-A", "MH-B", "MH-C"], limit: 10_000))
+  tower = new_site(shop, owner, ["A", "B", "C"], limit: 10_000)
   check_largest(tower)
   check_write_offs(tower)
-  ensure(exec.stop(server, :term, 10s) is :exited(0), "the server didn't stop cleanly")
+  stop(server)
 }

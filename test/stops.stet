@@ -4,7 +4,9 @@ import exec
 import json { Json }
 import tasks
 import web
-import ./built { add_building, ensure, fill_store, Made, sign_in, start, status_of }
+import ./built {
+  add_building, approve, ensure, fill_store, new_site, sign_in, start, status_of, stop,
+}
 
 data Pattern is Json { limit: Int, replacement: Text? }
 data Patterns is Json { items: List<Pattern> }
@@ -18,15 +20,10 @@ pub type Shortage = busy_in_full_store | no_reserve | days_quota
 
 // Olga owns it, and sam has approved a request for MH-A, which is to be replaced by MH-B.
 fn new_mill(shop: web.Client, owner: web.Client, signatory: web.Client) -> Text {
-  mill = add_building(shop, "olga", "MH-A")
-  added = status_of(shop, "POST", "/buildings/{mill}/patterns", `{"code":"MH-B"}`)
-  ensure(added == 201, "no pattern")
-  ensure(status_of(owner, "PUT", limit, `{"limit":9}`) == 200, "no limit")
-  ensure(status_of(owner, "PUT", "/buildings/{mill}/signatories/sam") == 204, "no signatory")
-  id = owner.post_json<Made>("/requests", `{"pattern":"MH-A","holder":"Hana"}`).id
-  ensure(status_of(signatory, "POST", "/requests/{id}/approve") == 200, "no approval")
-  ensure(status_of(owner, "PUT", order, `{"code":"MH-B"}`) == 200, "no order")
-  mill
+  mill = new_site(shop, owner, ["MH-A", "MH-B"], limit: 9, signatory: "sam")
+  approve(signatory, mill.ask("MH-A", "Hana"))
+  mill.order("MH-A", "MH-B")
+  mill.id
 }
 
 // Appoints someone again `times` times, each with a new key. Returns the statuses.
@@ -82,7 +79,7 @@ pub fn check(shortage: Shortage) {
   ensure(status_of(shop, "PUT", lou) == 204, "no locksmith")
   mill = new_mill(shop, owner, signatory)
   sam: Url = "/buildings/{mill}/signatories/sam"
-  _ = add_building(shop, "manager", "OTHER")
+  _ = add_building(shop, "manager", ["OTHER"])
   ensure(status_of(owner, "DELETE", sam, idempotency_key: "early") == 204, "no removal")
   ensure(status_of(owner, "PUT", sam) == 204, "no signatory")
   bring_about(shortage, shop, owner, sam)
@@ -125,5 +122,5 @@ pub fn check(shortage: Shortage) {
     ensure(status_of(locksmith, "GET", "/buildings/{mill}") == 404, "lou is still a locksmith")
   }
 
-  ensure(exec.stop(server, :term, 10s) is :exited(0), "the server didn't stop cleanly")
+  stop(server)
 }
