@@ -168,7 +168,7 @@ These are proved of the function that does each route's work. That the route cal
 - **An order, or its cancellation,** that meets its conditions isn't refused, and changes no other pattern and nothing else about its own.
 - **A retirement** that a locksmith makes on a standing order, with neither pattern retired, can be refused only as `too_many_requests`. It stamps that pattern, changes no limit, leaves it no open request, and keeps every other request as it was. Who gets a new request, and how many are too many, are only tested. Just the step that subtracts what each holder already has, and keeps their old spelling, is proved.
 - **Approving together** isn't refused if the caller signs for the building, and each request is a different one of the building's that could be approved alone. Each then has the caller's approval, and no other request has changed. Which refusal is sent, and that it saves nothing, are only tested.
-- **A signatory's removal, a new limit and a cancelled order ask the store to save them even if it's full.** That it then does is only tested, by filling the built server's memory (test/full.stet), and so is that these and a dismissal go through when their `Idempotency-Key` can't be remembered (test/stops.stet). A disk that refuses every write refuses these too.
+- **A signatory's removal, a new limit and a cancelled order ask the store to save them even if it's full.** That it then does is only tested, by filling the built server's memory (test/stops_in_full_store.stet), and so is that these and a dismissal go through when their `Idempotency-Key` can't be remembered (test/stops.stet). A disk that refuses every write refuses these too.
 - **An outsider gets 404** (src/privacy.stet). Someone who has no part in a building gets the same 404 as for a record that doesn't exist, if they name it or one of its patterns, requests or keys in a path, or send `POST /requests` for one of its patterns. If they name its pattern as a replacement in their own building, or its request in a list to approve there, it's proved that they're refused, but only tested that they get that 404. Nothing is proved about timing.
 - **A building's lists** of signatories, patterns, requests and issued keys have no other building's rows.
 - **A search of a building's keys or open requests** has no other holder's rows. Which names are one holder's is only tested, and so is that the search leaves none of their rows out, though that's proved of the indexes that it's read from.
@@ -192,4 +192,4 @@ The proofs trust the server library for sign-in, for its tables and their saving
 - Changing a password, which the library does: that it takes the old one, slows guesses, and shuts out the old password and every earlier token, even with a login or another change under way, after a crash, or with the store full.
 - That hiring, dismissing, and registering a building or a pattern work when they should.
 - That "ab-1" and "AB-1" are one serial number, that a review finds a holder whatever the case, spacing, direction marks, other invisible characters or shape of apostrophe, and that a name that looks blank is refused.
-- The rest of what replies and lists contain, that a list leaves nothing out and has nothing that was removed, and the quota of signatories. test/run.stet has the built server issue 9,000 keys from 10,000 requests, 64 at a time, and then kills it. test/rekey.stet has it rekey 10,000 holders twice, and write off all of their keys.
+- The rest of what replies and lists contain, that a list leaves nothing out and has nothing that was removed, and the quota of signatories. test/issuing_at_full_size.stet has the built server issue 9,000 keys from 10,000 requests, 64 at a time, and then kills it. test/rekeying_at_full_size.stet has it rekey 10,000 holders twice, and write off all of their keys.

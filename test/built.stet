@@ -12,25 +12,33 @@ data Made is Json { id: Text }
 
 const password = "a long password"
 
-// Starts the server, and waits until it says that it's ready.
-pub fn start(more_settings: List<exec.Variable> = []) -> exec.Child {
-  program = settings.program("PROGRAM") else panic("PROGRAM isn't set")
-  options = exec.Start {
-    output: :pipe,
-    env: [
-      exec.Variable { name: "MANAGER_NAME", value: "manager" },
-      exec.Variable { name: "MANAGER_PASSWORD", value: password },
-    ] + more_settings,
-    overrides: exec.any_environment(),
-  }
+// `memory` is its STET_MEMORY, if it has a limit.
+pub type Server { process: exec.Child, memory: Text? }
 
-  :started(server) = exec.start(program, options) else panic("the server didn't start")
-  if Exec.stream(server, :output)?.next() is none { panic("the server didn't start") }
-  server
+pub fn start(take memory: Text? = none) -> Server { Server { process: launch(memory), memory } }
+
+pub fn Server.kill_and_restart(edit self) {
+  _ = exec.stop(@process, :kill, 0s)
+  @process = launch(@memory)
 }
 
-pub fn stop(server: exec.Child) {
-  ensure(exec.stop(server, :term, 10s) is :exited(0), "the server didn't stop cleanly")
+pub fn Server.stop(self) {
+  ensure(exec.stop(@process, :term, 10s) is :exited(0), "the server didn't stop cleanly")
+}
+
+// Waits until the server says that it's ready.
+fn launch(memory: Text?) -> exec.Child {
+  program = settings.program("PROGRAM") else panic("PROGRAM isn't set")
+  var env: List<exec.Variable> = [
+    exec.Variable { name: "MANAGER_NAME", value: "manager" },
+    exec.Variable { name: "MANAGER_PASSWORD", value: password },
+  ]
+
+  if memory is some(value) { env.push(exec.Variable { name: "STET_MEMORY", value }) }
+  options = exec.Start { output: :pipe, env, overrides: exec.any_environment() }
+  :started(process) = exec.start(program, options) else panic("the server didn't start")
+  if Exec.stream(process, :output)?.next() is none { panic("the server didn't start") }
+  process
 }
 
 pub fn sign_in(path: Url, name: Str) -> web.Client {
@@ -161,7 +169,7 @@ pub fn Site.list(self, name: Str, retired: Bool = false) -> List<Listed> {
 }
 
 // The customer called `name` asks for keys until a hundred in a row are refused. One building's
-// quota is too small for that.
+// quota of open requests is too small for that.
 pub fn fill_store(shop: web.Client, client: web.Client, name: Str) {
   patterns = List.filled_by(12, at => "FILLER-{at}")
   for pattern in patterns { _ = add_building(shop, name, [pattern]) }

@@ -1,33 +1,44 @@
-// Checks that each way to stop keys from being issued works when there's no room to remember an
-// Idempotency-Key. Each shortage has a script of its own, so that none takes over a minute.
-import exec
+// What the stops_ scripts share. A stop is a change that stops keys from being issued. Each script
+// brings about one shortage of room, which a scene can't, and checks that every stop still works.
+// They're apart so that they can run side by side.
 import json { Json }
 import tasks
 import web
-import ./built {
-  add_building, approve, ensure, fill_store, new_site, sign_in, start, status_of, stop,
-}
+import ./built { add_building, approve, ensure, fill_store, new_site, sign_in, Site, status_of }
 
 data Pattern is Json { limit: Int, replacement: Text? }
 data Patterns is Json { items: List<Pattern> }
 
-const limit: Url = "/patterns/MH-A/limit"
-const order: Url = "/patterns/MH-A/replacement"
-const lou: Url = "/locksmiths/lou"
+pub const limit: Url = "/patterns/MH-A/limit"
+pub const order: Url = "/patterns/MH-A/replacement"
+pub const lou: Url = "/locksmiths/lou"
 
-// Why a repeat can't be remembered.
-pub type Shortage = busy_in_full_store | no_reserve | days_quota
+pub data Mill { site: Site, signatory: web.Client, locksmith: web.Client }
 
-// Olga owns it, and sam has approved a request for MH-A, which is to be replaced by MH-B.
-fn new_mill(shop: web.Client, owner: web.Client, signatory: web.Client) -> Text {
-  mill = new_site(shop, owner, ["MH-A", "MH-B"], limit: 9, signatory: "sam")
-  approve(signatory, mill.ask("MH-A", "Hana"))
-  mill.order("MH-A", "MH-B")
-  mill.id
+pub fn Mill.path(self) -> Url { "/buildings/{@site.id}" }
+pub fn Mill.sam(self) -> Url { "/buildings/{@site.id}/signatories/sam" }
+
+// Olga owns it, lou is a locksmith, and sam has approved a request for MH-A, which is to be
+// replaced by MH-B. Olga has no part in the pattern OTHER. She has sent one Idempotency-Key,
+// "early", with a removal of sam that she has since undone.
+pub fn new_mill() -> Mill {
+  (shop, owner) = (sign_in("/login", "manager"), sign_in("/join", "olga"))
+  (signatory, locksmith) = (sign_in("/join", "sam"), sign_in("/join", "lou"))
+  ensure(status_of(shop, "PUT", lou) == 204, "no locksmith")
+  site = new_site(shop, owner, ["MH-A", "MH-B"], limit: 9, signatory: "sam")
+  approve(signatory, site.ask("MH-A", "Hana"))
+  site.order("MH-A", "MH-B")
+  _ = add_building(shop, "manager", ["OTHER"])
+
+  mill = Mill { site, signatory, locksmith }
+  ensure(status_of(owner, "DELETE", mill.sam(), idempotency_key: "early") == 204, "no removal")
+  ensure(status_of(owner, "PUT", mill.sam()) == 204, "no signatory")
+  mill
 }
 
-// Appoints someone again `times` times, each with a new key. Returns the statuses.
-fn send_keys(
+// Appoints or hires someone again `times` times, each with a new Idempotency-Key. Returns the
+// statuses.
+pub fn reappoint(
   client: web.Client,
   path: Url,
   times: Int,
@@ -39,51 +50,16 @@ fn send_keys(
   }))
 }
 
-// The library keeps less room for a customer who has sent 1,000 keys.
-fn bring_about(shortage: Shortage, shop: web.Client, owner: web.Client, sam: Url) {
-  match shortage {
-    :busy_in_full_store => {
-      ensure(send_keys(owner, sam, 1_000) == Set.of([204]), "a change was refused")
-      fill_store(shop, sign_in("/join", "olaf"), "olaf")
-    }
-    :no_reserve => {
-      ensure(send_keys(owner, sam, 1_000) == Set.of([204]), "a change was refused")
-      fill_store(shop, sign_in("/join", "olaf"), "olaf")
-      for round in 0..1_000 {
-        // 64 at once would take the last of the memory, and the runtime would stop some with 500.
-        statuses = send_keys(shop, lou, 100, prefix: "{round}", at_once: 16)
-        ensure(statuses.all(status => status is 204 | 507), "a change failed")
-        if not statuses.has(204) { return }
-      }
-
-      panic("the shop never used up the reserve")
-    }
-    :days_quota => {
-      // The owner has already sent one.
-      ensure(send_keys(owner, sam, 99_999) == Set.of([204]), "a change was refused")
-      ensure(send_keys(shop, lou, 100_000) == Set.of([204]), "a change was refused")
-    }
-  }
+// The library keeps less room for a customer who has sent an Idempotency-Key 1,000 times. Olga does
+// that, and then another customer fills the store.
+pub fn Mill.fill_store_after_busy_day(self) {
+  ensure(reappoint(@site.owner, @sam(), 1_000) == Set.of([204]), "a change was refused")
+  fill_store(@site.shop, sign_in("/join", "olaf"), "olaf")
 }
 
-pub fn check(shortage: Shortage) {
-  (memory, refused) = if shortage is :days_quota { ("512M", 429) } else { ("128M", 507) }
-  settings = [
-    exec.Variable { name: "STET_MEMORY", value: memory },
-    exec.Variable { name: "DATA", value: shortage.name },
-  ]
-
-  var server = start(settings)
-  (shop, owner) = (sign_in("/login", "manager"), sign_in("/join", "olga"))
-  (signatory, locksmith) = (sign_in("/join", "sam"), sign_in("/join", "lou"))
-  ensure(status_of(shop, "PUT", lou) == 204, "no locksmith")
-  mill = new_mill(shop, owner, signatory)
-  sam: Url = "/buildings/{mill}/signatories/sam"
-  _ = add_building(shop, "manager", ["OTHER"])
-  ensure(status_of(owner, "DELETE", sam, idempotency_key: "early") == 204, "no removal")
-  ensure(status_of(owner, "PUT", sam) == 204, "no signatory")
-  bring_about(shortage, shop, owner, sam)
-
+// Sends every kind of stop, when there's no room to remember an Idempotency-Key. `refused` is the
+// status that any other change then gets.
+pub fn Mill.send_stops(self, refused: Int) {
   for (method, path, body, key, status) in [
     ("PUT", limit, `{"limit":5}`, "lower", 200),
     ("PUT", limit, `{"limit":0}`, "stop", 200),
@@ -95,32 +71,27 @@ pub fn check(shortage: Shortage) {
     ("PUT", "/patterns/OTHER/limit", `{"limit":1}`, "higher", 404),
     ("DELETE", order, "", "cancel", 204),
     // This one was remembered, so its repeat leaves sam to be removed.
-    ("DELETE", sam, "", "early", 204),
-    ("DELETE", sam, "", "remove", 204),
-    ("PUT", sam, "", "appoint", refused),
+    ("DELETE", @sam(), "", "early", 204),
+    ("DELETE", @sam(), "", "remove", 204),
+    ("PUT", @sam(), "", "appoint", refused),
   ] {
-    got = status_of(owner, method, path, body, idempotency_key: key)
-    if got != status { panic("{shortage.name}: {key} got {got}, and not {status}") }
+    got = status_of(@site.owner, method, path, body, idempotency_key: key)
+    if got != status { panic("{key} got {got}, and not {status}") }
   }
 
-  // A full store may still remember a removal, since that frees a row.
-  if shortage is :days_quota {
-    ensure(status_of(owner, "DELETE", sam, idempotency_key: "remove") == 404, "a repeat isn't new")
-  }
+  dismissed = status_of(@site.shop, "DELETE", lou, idempotency_key: "dismiss")
+  ensure(dismissed == 204, "lou wasn't dismissed")
+}
 
-  ensure(status_of(shop, "DELETE", lou, idempotency_key: "dismiss") == 204, "lou wasn't dismissed")
+pub fn Mill.check_stopped(self) {
+  pattern = @site.owner.get_json<Patterns>("/buildings/{@site.id}/patterns").items[0]
+  ensure(pattern == Pattern { limit: 0, replacement: none }, "the limit or the order stands")
+  ensure(status_of(@signatory, "GET", @path()) == 404, "sam is still a signatory")
+  ensure(status_of(@locksmith, "GET", @path()) == 404, "lou is still a locksmith")
+}
 
-  for is_restarted in [false, true] {
-    if is_restarted {
-      _ = exec.stop(server, :kill, 0s)
-      server = start(copy settings)
-    }
-
-    pattern = owner.get_json<Patterns>("/buildings/{mill}/patterns").items[0]
-    ensure(pattern == Pattern { limit: 0, replacement: none }, "the limit or the order stands")
-    ensure(status_of(signatory, "GET", "/buildings/{mill}") == 404, "sam is still a signatory")
-    ensure(status_of(locksmith, "GET", "/buildings/{mill}") == 404, "lou is still a locksmith")
-  }
-
-  stop(server)
+pub fn Mill.check_stops_outlast_kill(self, edit server: built.Server) {
+  @check_stopped()
+  server.kill_and_restart()
+  @check_stopped()
 }

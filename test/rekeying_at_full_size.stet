@@ -1,7 +1,7 @@
 // Rekeying at the quota of open requests, which is too large for a scene.
 import json { Json }
 import tasks
-import ./built { approve, ensure, Listed, new_site, sign_in, Site, start, status_of, stop }
+import ./built { approve, ensure, Listed, new_site, sign_in, Site, start, status_of }
 
 data Pattern { out: Int, written_off: Int }
 Pattern is Json { out as "unreturned" }
@@ -80,5 +80,5 @@ fn main() {
   tower = new_site(shop, owner, ["A", "B", "C"], limit: 10_000)
   check_largest(tower)
   check_write_offs(tower)
-  stop(server)
+  server.stop()
 }

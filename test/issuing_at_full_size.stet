@@ -1,7 +1,7 @@
-// What a simulation can't show: real sockets, cores and files, at the largest sizes allowed.
-import exec
+// Issues keys at the largest sizes allowed, and then kills the server. A simulation can't show real
+// sockets, cores and files.
 import tasks
-import ./built { approve, ensure, new_request, new_site, sign_in, start, status_of, stop }
+import ./built { approve, ensure, new_request, new_site, sign_in, start, status_of }
 
 const most_open_requests = 10_000
 const copy_limit = 9_000
@@ -26,13 +26,12 @@ fn main() {
   ensure(statuses.count(status => status == 201) == copy_limit, "the limit wasn't met exactly")
   ensure(statuses.all(status => status is 201 | 409), "an issue failed")
 
-  _ = exec.stop(server, :kill, 0s)
-  server = start()
+  server.kill_and_restart()
   serials = site.list("holdings").map(key => copy key.serial else panic("a key has no serial"))
   ensure(Set.of(serials).size == serials.size, "a key is listed twice")
   ensure(serials.size == copy_limit, "a kill lost keys")
   ensure(status_of(shop, "DELETE", "/patterns/{pattern}") == 409, "a used pattern was removed")
   ensure(status_of(shop, "DELETE", "/buildings/{site.id}") == 409, "a used building was removed")
   ensure(status_of(owner, "POST", "/requests", one_more) == 201, "issued requests fill the quota")
-  stop(server)
+  server.stop()
 }
