@@ -191,5 +191,5 @@ The proofs trust the server library for sign-in, for its tables and their saving
 - Signing in, that logging out ends a token, and that whoever can join can be given each part.
 - Changing a password, which the library does: that it takes the old one, slows guesses, and shuts out the old password and every earlier token, even with a login or another change under way, after a crash, or with the store full.
 - That hiring, dismissing, and registering a building or a pattern work when they should.
-- That "ab-1" and "AB-1" are one serial number, that a review finds a holder whatever the case, spacing, direction marks, other invisible characters or shape of apostrophe, and that a name that looks blank is refused.
+- That "ab-1" and "AB-1" are one serial number, that a search finds a holder whatever the case, spacing, direction marks, other invisible characters or shape of apostrophe, and that a name that looks blank is refused.
 - The rest of what replies and lists contain, that a list leaves nothing out and has nothing that was removed, and the quota of signatories. test/issuing_at_full_size.stet has the built server issue 9,000 keys from 10,000 requests, 64 at a time, and then kills it. test/rekeying_at_full_size.stet has it rekey 10,000 holders twice, and write off all of their keys.

@@ -80,32 +80,32 @@ pub fn view(state: State, caller: SignedIn<Text>, id: Str) -> BuildingResponse {
   response_for(id, error.found(state.buildings.get(id)))
 }
 
-fn list_all(_: Staff<Text>, request: Request, wanted: paging.Wanted) -> Page<BuildingResponse> {
+fn list_all(_: Staff<Text>, request: Request, query: paging.PlainQuery) -> Page<BuildingResponse> {
   database.read(request, state => {
     rows = state.buildings.all()
-    paging.of(rows.page(wanted.from, wanted.limit, (id, building) => response_for(id, building)))
+    paging.of(rows.page(query.from, query.limit, (id, building) => response_for(id, building)))
   })
 }
 
 fn list_owned(
   caller: SignedIn<Text>,
   request: Request,
-  wanted: paging.Wanted,
+  query: paging.PlainQuery,
 ) -> Page<BuildingResponse> {
   database.read(request, state => {
     rows = state.buildings.all_with_key(it => it.owner, caller.id)
-    paging.of(rows.page(wanted.from, wanted.limit, (id, building) => response_for(id, building)))
+    paging.of(rows.page(query.from, query.limit, (id, building) => response_for(id, building)))
   })
 }
 
 fn list_signed_for(
   caller: SignedIn<Text>,
   request: Request,
-  wanted: paging.Wanted,
+  query: paging.PlainQuery,
 ) -> Page<BuildingResponse> {
   database.read(request, state => {
     rows = state.signatories.all_with_key(it => it.person, caller.id)
-    paging.of(rows.page(wanted.from, wanted.limit, ((id, _), _) => {
+    paging.of(rows.page(query.from, query.limit, ((id, _), _) => {
       building = state.buildings.get(id) else panic("a building that has a signatory stays")
       response_for(id, building)
     }))

@@ -40,7 +40,7 @@ pub fn issue(edit state: State, tx: Tx, request_id: Str, serial: Marking, holder
       and state.keys.differs_only_at((old state).keys, serial)
   }
 
-  var asked = requests.open_request(state, tx, request_id, :issue)
+  var asked = requests.permit_on_open_request(state, tx, request_id, :issue)
   :approved(approval) = asked.stage
     else fail error.conflict("No signatory has approved this request.", code: "not_approved")
   if not requests.stands(state, asked.building, approval) {

@@ -23,9 +23,9 @@ fn shop_role(role: Int) -> ShopRole {
   if role >= locksmith_role { :locksmith } else { :customer }
 }
 
-fn list(caller: Staff<Text>, wanted: paging.Wanted) -> Page<AccountResponse> {
+fn list(caller: Staff<Text>, query: paging.PlainQuery) -> Page<AccountResponse> {
   access.permit_manager(caller)
-  page = database.members().list(wanted.from, wanted.limit)
+  page = database.members().list(query.from, query.limit)
   items = page.items.map(member => {
     AccountResponse { id: member.id, name: member.name, role: shop_role(member.role) }
   })
@@ -46,14 +46,10 @@ fn dismiss(caller: Staff<Text>, request: Request, name: Str) -> Response {
 
 fn set_role(caller: Staff<Text>, request: Request, name: Str, role: BelowManager) -> Response {
   access.permit_manager(caller)
-  stopping.write(
-    request,
-    caller,
-    _ => role < locksmith_role,
-    (_, tx) => {
-      person = accounts.person_named(tx, name)
-      members.set_role(edit tx, person.id, role, members.as_staff(caller), database)
-      http.empty(204)
-    },
-  )
+  is_dismissal = role < locksmith_role
+  stopping.write_maybe_stop(request, caller, is_stop: _ => is_dismissal, change: (_, tx) => {
+    person = accounts.person_named(tx, name)
+    members.set_role(edit tx, person.id, role, members.as_staff(caller), database)
+    http.empty(204)
+  })
 }

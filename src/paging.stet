@@ -5,13 +5,21 @@ import server/store
 import ./names { SoughtName }
 
 pub type PageSize = Int where 1 <= it <= 200
-pub const usual_size = 50
+const usual_size = 50
 
-pub data Wanted is http.Query { from: Text = "", limit: PageSize = usual_size }
+// A list's query is named for the filters that it has. They can't be one type, since a list ignores
+// a filter that it doesn't have, even a malformed one.
+pub data PlainQuery is http.Query { from: Text = "", limit: PageSize = usual_size }
 
-// For a list that can be narrowed to one holder's rows.
-pub data ByHolder is http.Query {
+pub data HolderQuery is http.Query {
   holder: SoughtName? = none,
+  from: Text = "",
+  limit: PageSize = usual_size,
+}
+
+pub data HolderAndRetiredQuery is http.Query {
+  holder: SoughtName? = none,
+  retired: Bool = false,
   from: Text = "",
   limit: PageSize = usual_size,
 }

@@ -73,16 +73,16 @@ fn list(
   caller: SignedIn<Text>,
   request: Request,
   id: Str,
-  wanted: paging.Wanted,
+  query: paging.PlainQuery,
 ) -> Page<PatternResponse> {
-  database.read(request, state => page(state, caller, id, wanted))
+  database.read(request, state => page(state, caller, id, query))
 }
 
 pub fn page(
   state: State,
   caller: SignedIn<Text>,
   building: Str,
-  wanted: paging.Wanted,
+  query: paging.PlainQuery,
 ) -> Page<PatternResponse> {
   claim if succeeds {
     every item in result.items { item.building == building }
@@ -92,7 +92,7 @@ pub fn page(
   rows = state.patterns.all_with_key(it => it.building, building)
 
   // The keys are counted once the page is made, since the proof can't follow a count inside it.
-  found = rows.page(wanted.from, wanted.limit, (code, pattern) => (code, pattern))
+  found = rows.page(query.from, query.limit, (code, pattern) => (code, pattern))
   items = found.items.map(((code, pattern)) => response_for(state, code, pattern))
   Page { items, next: found.next }
 }
@@ -102,11 +102,11 @@ data NewLimit is Json { limit: CopyLimit }
 // A higher limit has to be remembered, or its late repeat could undo a lower one.
 fn set_limit(caller: SignedIn<Text>, request: Request, code: Str, new: NewLimit) -> Response {
   marked = marking.in_path(code)
-  stopping.write(
+  stopping.write_maybe_stop(
     request,
     caller,
-    state => not is_raise(state, marked, new.limit),
-    (state, tx) => {
+    is_stop: state => not is_raise(state, marked, new.limit),
+    change: (state, tx) => {
       pattern = change_limit(edit state, edit tx, marked, new.limit)
       http.json_of(200, response_for(state, marked, pattern))
     },

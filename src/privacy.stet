@@ -9,11 +9,11 @@ import ./issuing
 import ./keys { Event }
 import ./marking { Marking }
 import ./names { Name }
-import ./paging { ByHolder, Wanted }
+import ./paging { HolderAndRetiredQuery, HolderQuery, PlainQuery }
 import ./patterns
 import ./rekeying
 import ./requests
-import ./review { Search }
+import ./review
 import ./signatories
 import ./state { CopyLimit, State }
 
@@ -21,11 +21,11 @@ import ./state { CopyLimit, State }
 // case for each new one, and keep its handler to one call of the function that the case names.
 pub type Read =
   | building(Text)
-  | signatories(Text, Wanted)
-  | patterns(Text, Wanted)
-  | requests(Text, ByHolder)
-  | holdings(Text, Search)
-  | history(Text, ByHolder)
+  | signatories(Text, PlainQuery)
+  | patterns(Text, PlainQuery)
+  | requests(Text, HolderQuery)
+  | holdings(Text, HolderAndRetiredQuery)
+  | history(Text, HolderQuery)
   | request(Text)
   | key(Marking)
 
@@ -86,11 +86,11 @@ spec fn is_insider(state: State, user_id: Str, role: Int, building: Text?) -> Bo
 fn send_read(state: State, caller: SignedIn<Text>, wanted: Read) {
   match wanted {
     :building(id) => _ = buildings.view(state, caller, id)
-    :signatories(id, page) => _ = signatories.page(state, caller, id, page)
-    :patterns(id, page) => _ = patterns.page(state, caller, id, page)
-    :requests(id, page) => _ = requests.page(state, caller, id, page)
-    :holdings(id, search) => _ = review.holdings_page(state, caller, id, search)
-    :history(id, page) => _ = review.history_page(state, caller, id, page)
+    :signatories(id, query) => _ = signatories.page(state, caller, id, query)
+    :patterns(id, query) => _ = patterns.page(state, caller, id, query)
+    :requests(id, query) => _ = requests.page(state, caller, id, query)
+    :holdings(id, query) => _ = review.holdings_page(state, caller, id, query)
+    :history(id, query) => _ = review.history_page(state, caller, id, query)
     :request(id) => _ = requests.view(state, caller, id)
     :key(serial) => _ = keys.view(state, caller, serial)
   }

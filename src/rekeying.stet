@@ -70,15 +70,10 @@ pub fn place_order(edit state: State, tx: Tx, code: Marking, replacement: Markin
 
 fn cancel(caller: SignedIn<Text>, request: Request, code: Str) -> Response {
   marked = marking.in_path(code)
-  stopping.write(
-    request,
-    caller,
-    _ => true,
-    (state, tx) => {
-      cancel_order(edit state, edit tx, marked)
-      http.empty(204)
-    },
-  )
+  stopping.write(request, caller, (state, tx) => {
+    cancel_order(edit state, edit tx, marked)
+    http.empty(204)
+  })
 }
 
 // A full store mustn't leave an order standing, since a locksmith could still carry it out.
@@ -172,7 +167,7 @@ pub fn retire_pattern(
 
   patterns.refuse_if_retired(successor)
 
-  withdrawn = open_requests(state, code)
+  withdrawn = open_request_ids(state, code)
   holders = unmatched(holders_of(state, code), holders_of(state, replacement))
   left_open = state.requests.count_by(it => it.open, building) - withdrawn.size
   if left_open + holders.size > requests.max_open_per_building { fail requests.too_many() }
@@ -216,7 +211,7 @@ spec fn is_due(state: State, role: Int, code: Marking, replacement: Marking) -> 
     and state.patterns.row(replacement)?.retired is none
 }
 
-fn open_requests(state: State, code: Marking) -> List<Text> {
+fn open_request_ids(state: State, code: Marking) -> List<Text> {
   claim every id in result { is_open_for(state.requests.row(id), code) }
   claim every id: Text {
     if is_open_for(state.requests.row(id), code) { result.has(id) }

@@ -120,20 +120,20 @@ fn list_open(
   caller: SignedIn<Text>,
   request: Request,
   id: Str,
-  wanted: paging.ByHolder,
+  query: paging.HolderQuery,
 ) -> Page<RequestResponse> {
-  database.read(request, state => page(state, caller, id, wanted))
+  database.read(request, state => page(state, caller, id, query))
 }
 
 pub fn page(
   state: State,
   caller: SignedIn<Text>,
   building: Str,
-  wanted: paging.ByHolder,
+  query: paging.HolderQuery,
 ) -> Page<RequestResponse> {
   claim if succeeds {
     every item in result.items {
-      item.building == building and is_sought(item.holder, wanted.holder)
+      item.building == building and is_sought(item.holder, query.holder)
     }
   }
 
@@ -141,15 +141,15 @@ pub fn page(
   rows = state.requests.all_with_key(it => it.open, building)
 
   // The quota keeps this walk short, and an index of holders would make every request larger.
-  sought = wanted.holder.map(name => search_form(name))
+  sought = query.holder.map(name => search_form(name))
   found = rows.page<(Text, KeyRequest)>(
-    wanted.from,
-    wanted.limit,
+    query.from,
+    query.limit,
     (id, asked) => if_sought(id, asked, sought),
   )
 
   prove every row in found.items { row.1.building == building }
-  prove every row in found.items { is_sought(row.1.holder, wanted.holder) }
+  prove every row in found.items { is_sought(row.1.holder, query.holder) }
   Page { items: found.items.map(((id, asked)) => response_for(state, id, asked)), next: found.next }
 }
 
@@ -185,7 +185,7 @@ pub fn add_approval(edit state: State, tx: Tx, id: Str) -> KeyRequest {
       and state.patterns.row(result.pattern)?.retired is none
   }
 
-  var asked = open_request(state, tx, id, :approve)
+  var asked = permit_on_open_request(state, tx, id, :approve)
   if asked.stage is :approved(earlier) and stands(state, asked.building, earlier) {
     fail error.conflict("This request is already approved.", code: "already_approved")
   }
@@ -282,12 +282,12 @@ pub fn remove_request(edit state: State, tx: Tx, id: Str) {
     state.requests.row(id) is none and state.requests.differs_only_at((old state).requests, id)
   }
 
-  _ = open_request(state, tx, id, :withdraw)
+  _ = permit_on_open_request(state, tx, id, :withdraw)
   state.requests.remove(id)
 }
 
 // Returns the request, if the caller may do that with it and its key hasn't been issued.
-pub fn open_request(state: State, tx: Tx, id: Str, action: access.Action) -> KeyRequest {
+pub fn permit_on_open_request(state: State, tx: Tx, id: Str, action: access.Action) -> KeyRequest {
   asked = error.found(state.requests.get(id))
   access.permit_change(state, tx, asked.building, action)
   if asked.stage is :issued(_) {

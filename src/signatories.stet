@@ -24,16 +24,16 @@ fn list(
   caller: SignedIn<Text>,
   request: Request,
   id: Str,
-  wanted: paging.Wanted,
+  query: paging.PlainQuery,
 ) -> Page<SignatoryResponse> {
-  database.read(request, state => page(state, caller, id, wanted))
+  database.read(request, state => page(state, caller, id, query))
 }
 
 pub fn page(
   state: State,
   caller: SignedIn<Text>,
   building: Str,
-  wanted: paging.Wanted,
+  query: paging.PlainQuery,
 ) -> Page<SignatoryResponse> {
   claim if succeeds {
     every item in result.items { state.signatories.row((building, item.id)) is not none }
@@ -41,7 +41,7 @@ pub fn page(
 
   access.permit_read(state, caller, building)
   rows = state.signatories.all().under(building)
-  paging.of(rows.page(wanted.from, wanted.limit, ((_, person_id), appointment) => {
+  paging.of(rows.page(query.from, query.limit, ((_, person_id), appointment) => {
     SignatoryResponse { id: person_id, name: appointment.name, since: appointment.since }
   }))
 }
@@ -93,12 +93,7 @@ pub fn begin_appointment(edit state: State, edit tx: Tx, building: Str, name: St
 }
 
 fn remove(caller: SignedIn<Text>, request: Request, id: Str, name: Str) -> Response {
-  stopping.write(
-    request,
-    caller,
-    _ => true,
-    (state, tx) => end_appointment(edit state, edit tx, id, name),
-  )
+  stopping.write(request, caller, (state, tx) => end_appointment(edit state, edit tx, id, name))
 }
 
 // A name that isn't a signatory's is refused, so that a slip can't look like a removal.

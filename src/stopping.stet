@@ -3,9 +3,19 @@ import server/http { Request, Response }
 import server/saved_state { Author, Edit }
 import ./state { database, State }
 
-// Like `database.write`. But if there's no room for the key, and `is_stop` holds of the state as it
-// was, the change is made without it. A repeat is then a new change.
+// Like `database.write`, for a change that always stops keys. If there's no room for its
+// Idempotency-Key, the change is made without it, and a repeat is then a new change.
 pub inline fn write(
+  request: Request,
+  caller: any Author,
+  change: Edit<State, Response>,
+) -> Response {
+  write_maybe_stop(request, caller, is_stop: _ => true, change: change)
+}
+
+// For a change that only sometimes stops keys, as a new limit does. `is_stop` says whether this one
+// does, from the state before it. If not, it needs room for its Idempotency-Key as usual.
+pub inline fn write_maybe_stop(
   request: Request,
   caller: any Author,
   is_stop: pure fn(State) -> Bool,
