@@ -1,36 +1,44 @@
 # Restricted key issue register
 
-An HTTP service in which a locksmith shop records the restricted keys that it copies. An owner names a building's signatories and sets a copy limit for each key pattern. A signatory approves a request, and a locksmith issues the key, and later records its return or destruction. NOTES.md has the choices that the spec left open.
+A restricted key may be copied only with permission. This is an HTTP service in which a locksmith shop records each such copy: who approved it, who holds it and what became of it. It refuses a copy that has no current approval, that would go over the limit, or whose serial number was used before.
 
-## Running it
+- A **building** is one set of locks, and a **pattern** is one cut of key for those locks, with a code such as MH-A.
+- The **owner** of a building appoints its signatories, and sets a **limit** on the copies of each pattern.
+- A **signatory** approves requests for that building's keys. If the owner removes them, their unused approvals **lapse** for good.
+- A **holder** is the person whom a key is for. That's just a name, and needs no account.
+- A **locksmith** works for the shop. Locksmiths register buildings and patterns, issue keys, and record their return or destruction. The shop's **manager** hires them, and is one too.
 
-    stet release
-    MANAGER_NAME=manager MANAGER_PASSWORD='a long password' out/main
+A key is **out** while it's held or lost. It **counts** against its pattern's limit until it's returned or destroyed, even if the owner has written it off. Each step in its record has a **stamp**, which says who took that step and when.
 
-It listens on `HOST` (127.0.0.1) and `PORT` (8080), and keeps its data in the folder `DATA` (data). Set `HOSTS` to its public names if it has any. The two `MANAGER_` settings create the shop's manager, who hires the locksmiths and is one too. They're only needed the first time, and don't undo a change of the manager's password.
+## Issuing a first key
 
-- Nobody can set another's password, not even the manager, so a forgotten one can't be reset.
-- Keep backups. A data file that's cut short, or an older copy, forgets the later serial numbers and removals, so those have to be entered again.
-- A signatory's approvals outlast a change of password, until the owner removes that signatory.
-- A manager can't be shut out, even by starting with another `MANAGER_NAME`.
-- It speaks plain HTTP, so put it behind a proxy that has TLS and sends `X-Forwarded-For`, and set `STET_BEHIND_PROXY=https`. Without that setting all callers count as one address, and anyone can keep an owner from logging in by sending wrong passwords.
-- The data is held in memory too. If you limit that, by `STET_MEMORY` or a container, allow at least 512M. At 128M a single signatory can fill the store for everyone. With less than 112M nobody can log in once the store is full, and at 32M a full server stops answering.
+Build the server, and start it. The two settings create the manager's account.
 
-This issues a key, reports it lost, and shows who holds what:
+    stet build
+    MANAGER_NAME=manager MANAGER_PASSWORD='a long password' tmp/main
+
+Then run this in another terminal, which needs curl 7.82 or later and Python 3. Olga owns Mill House, Sam signs for it, and Hana is to have a key.
 
 ```sh
-call() { curl -sS -X "$2" "127.0.0.1:8080$3" -H "Authorization: Bearer $1" --json "${4-}"; }
+call() { curl -sS -X "$2" "127.0.0.1:8080$3" -H "Authorization: Bearer $1" --json "${4-}" -w '\n'; }
 field() { python3 -c "import json, sys; print(json.load(sys.stdin)['$1'])"; }
 token() { curl -sS "127.0.0.1:8080/$1" --json '{"name": "'$2'", "password": "a long password"}' | field token; }
 
+# The manager logs in, and Olga and Sam make their accounts.
 shop=$(token login manager) olga=$(token join olga) sam=$(token join sam)
+
+# The shop registers the building and its pattern. Olga sets a limit, and appoints Sam.
 mill=$(call $shop POST /buildings '{"name": "Mill House", "owner": "olga"}' | field id)
 call $shop POST /buildings/$mill/patterns '{"code": "MH-A"}'
 call $olga PUT /patterns/MH-A/limit '{"limit": 3}'
 call $olga PUT /buildings/$mill/signatories/sam
+
+# A key is asked for, approved and issued.
 request=$(call $shop POST /requests '{"pattern": "MH-A", "holder": "Hana Ito"}' | field id)
 call $sam POST /requests/$request/approve
 call $shop POST /requests/$request/issue '{"serial": "MH-0001", "holder": "Hana Ito"}'
+
+# Hana loses it. Olga reports that, and sees who holds what: the one key, whose status is "lost".
 call $olga POST /keys/MH-0001/lost
 call $olga GET /buildings/$mill/holdings
 ```
@@ -88,6 +96,19 @@ The key's `status` is then `written_off`, and it has a stamp of that name. It's 
 
 If the key turns up, a locksmith records its return as usual, and it keeps the stamp. Until then, reporting it lost or recording its destruction gets 409 `key_is_written_off`.
 
+## Running it for a shop
+
+Use the program that `stet release` proves, tests and writes to out/main. It listens on `HOST` (127.0.0.1) and `PORT` (8080), and keeps its data in the folder `DATA` (data). Set `HOSTS` to its public names if it has any. The two `MANAGER_` settings are only needed the first time, and don't undo a change of the manager's password.
+
+- Keep backups. A data file that's cut short, or an older copy, forgets the later serial numbers and removals, so those have to be entered again.
+- A signatory's approvals outlast a change of password, until the owner removes that signatory.
+- A manager can't be shut out, even by starting with another `MANAGER_NAME`.
+- Nobody can set another's password, not even the manager, so a forgotten one can't be reset.
+- It speaks plain HTTP, so put it behind a proxy that has TLS and sends `X-Forwarded-For`, and set `STET_BEHIND_PROXY=https`. Without that setting all callers count as one address, and anyone can keep an owner from logging in by sending wrong passwords.
+- The data is held in memory too. If you limit that, by `STET_MEMORY` or a container, allow at least 512M. At 128M a single signatory can fill the store for everyone. With less than 112M nobody can log in once the store is full, and at 32M a full server stops answering.
+
+NOTES.md has the smaller rules, such as what a name or a serial number may be.
+
 ## Routes
 
 Bodies are JSON. Send the token from `/join` or `/login` as `Authorization: Bearer TOKEN`. "Its people" are a building's owner, its signatories and the shop's locksmiths. Anyone else gets 404 for its records.
@@ -136,60 +157,44 @@ A search by `?holder=` ignores case, spacing and invisible characters such as di
 
 **When someone leaves,** search both `GET /buildings/:id/keys?holder=` and `GET /buildings/:id/requests?holder=`, and withdraw any open requests, or they can still be issued. The holdings aren't enough, since they have no requests, and no written-off key, which may still open a door. If the name may have been spelled another way, read the unfiltered lists too.
 
-A refusal is `{"error": CODE, "message": …}`. An issue is refused with 409 and `already_issued`, `not_approved`, `approval_lapsed`, `wrong_holder`, `serial_taken` or `limit_reached`, checked in that order. To retry a change to the register safely, send it with the same `Idempotency-Key` header.
+A refusal is `{"error": CODE, "message": …}`. An issue is refused with 409 and `already_issued`, `not_approved`, `approval_lapsed`, `wrong_holder`, `serial_taken` or `limit_reached`, checked in that order. To retry a change to the register safely, send it with the same `Idempotency-Key` header, which is remembered for a day.
 
-There may be no room to remember that key, if the store is full or the account has sent 100,000 in a day. Most changes then get 507 or 429. But lowering a limit, removing a signatory, cancelling an order and dismissing a locksmith are made anyway, and **a repeat is then a new change.** So it would remove a signatory who had been appointed again in between.
+There may be no room to remember that key, if the store is full or the account has sent 100,000 in a day. Most changes then get 507 or 429. But lowering a limit, removing a signatory, cancelling an order and dismissing a locksmith are made even then, unless the disk refuses every write. **A repeat is then a new change,** so it would remove a signatory who had been appointed again in between.
 
 ## What's proved, and what's tested
 
-These are proved of every change that any route makes, and checked again as each is saved (src/rules.stet):
+**SPEC.md's three promises are proved** of every change that any route makes, and checked again as each is saved (src/rules.stet).
 
-- A key is issued only if its approver is a signatory of that building at that moment, under the appointment in which they approved.
-- One approval gets one key, of the pattern that was approved, and under exactly the name that was approved.
-- No key is issued over its pattern's limit. Every key that's neither returned nor destroyed counts, even if it's written off, and only its return frees a lost key's place.
-- A serial number's record is never removed or given to another key. It can only gain a loss, a write-off, a return and a destruction, and none of its stamps ever changes.
-- Only a building's owner writes off its keys, and only those that were already reported lost and are neither returned nor destroyed.
-- Only the owner changes a building's signatories and limits. Only a signatory approves, and in their own name. Only a locksmith registers or removes a building or a pattern, or records an issue, a return or a destruction.
-- No pattern is removed while it has a request, or once it has had a key. No building is removed while it has a pattern or a signatory. A pattern that's registered starts with a limit of 0, even if its code was used before.
-- Only the owner orders a replacement or cancels the order. It names another pattern of the same building, which can't be removed while it's named.
-- Only a locksmith retires a pattern, for the replacement that its owner had already ordered. A retired pattern is never changed or removed, and gets no request, approval or key.
-- Every new request starts with no approval, so none carries over to a replacement.
-- Only a building's people ask for a key, withdraw a request, undo an approval or report a loss.
-- A request, an approval, an issue, a loss, a write-off, a return, a destruction and a retirement are each stamped with the caller's name and the time of that change.
+1. A key is issued only if its approver is a signatory of that building at that moment, under the appointment in which they approved. One approval gets one key, of the pattern and under the name that were approved.
+2. No key is issued over its pattern's limit. Lost and written-off keys count until they're returned.
+3. A serial number's record is never removed or given to another key, and none of its stamps ever changes.
 
-It's also proved that every key and every request keeps its pattern and its building: a new register has none without them, and no change takes them away.
+It's proved of every change too that:
 
-It's proved too that no route changes an existing account's role unless it has checked that the caller is the manager, and that none changes it to manager. package.stet forbids the library's calls that rename or remove an account, set another's password, or keep a token after a change of password.
+- Only someone whom the table of routes names changes a building, its signatories, patterns, requests or keys. Each new stamp has the caller's name and the change's time.
+- Every key and request keeps its pattern and its building. A pattern starts with a limit of 0, a request starts with no approval, and only a lost key is written off.
+- A pattern is retired only for the replacement that its owner ordered. It then never changes, and gets no request, approval or key.
+- An existing account's role changes only after a check that the caller is the manager, and never to manager. package.stet also forbids the calls that rename or remove an account, or set another's password.
 
-These are proved of the function that does each route's work. That the route calls it with what was sent, and sends back its answer, is only tested. "Isn't refused" means that the register's rules don't refuse it. The server still may, as with 507 when the store is full, or 429 after too many changes with an `Idempotency-Key`.
+**Other proofs are about the function behind a route.** That the route passes on what was sent, and sends back the answer, is only tested. The server may also refuse a change that the function accepts, as with 507 or 429.
 
-- **What's due is done.** An appointment, a new limit, a request, an approval, a withdrawal, an issue, a loss, a write-off, a return or a destruction that meets its conditions isn't refused, and takes effect. An issued key is for the request, the serial number and the holder that the locksmith gave, in that spelling or an equivalent one. A new signatory is listed under their account's name.
-- **Removing** a signatory, an unused pattern or an unused building isn't refused if the caller has that right. It removes that one and no other.
-- **An order, or its cancellation,** that meets its conditions isn't refused, and changes no other pattern and nothing else about its own.
-- **A retirement** that a locksmith makes on a standing order, with neither pattern retired, can be refused only as `too_many_requests`. It stamps that pattern, changes no limit, leaves it no open request, and keeps every other request as it was. Who gets a new request, and how many are too many, are only tested. Just the step that subtracts what each holder already has, and keeps their old spelling, is proved.
-- **Approving together** isn't refused if the caller signs for the building, and each request is a different one of the building's that could be approved alone. Each then has the caller's approval, and no other request has changed. Which refusal is sent, and that it saves nothing, are only tested.
-- **A signatory's removal, a new limit and a cancelled order ask the store to save them even if it's full.** That it then does is only tested, by filling the built server's memory (test/stops_in_full_store.stet), and so is that these and a dismissal go through when their `Idempotency-Key` can't be remembered (test/stops.stet). A disk that refuses every write refuses these too.
-- **An outsider gets 404** (src/privacy.stet). Someone who has no part in a building gets the same 404 as for a record that doesn't exist, if they name it or one of its patterns, requests or keys in a path, or send `POST /requests` for one of its patterns. If they name its pattern as a replacement in their own building, or its request in a list to approve there, it's proved that they're refused, but only tested that they get that 404. Nothing is proved about timing.
-- **A building's lists** of signatories, patterns, requests and issued keys have no other building's rows.
-- **A search of a building's keys or open requests** has no other holder's rows. Which names are one holder's is only tested, and so is that the search leaves none of their rows out, though that's proved of the indexes that it's read from.
-- **A pattern's `unreturned` and `written_off`** add up to the number of keys that count against its limit, and `written_off` counts just those that are written off and not yet back.
-- **No key is in both lists of holdings.** The retired list has only retired patterns' keys, and the other has none of them. That they show every key that's out, and none that isn't, is only tested, though it's proved of the index that they're read from.
+| What's proved | What's only tested |
+|-|-|
+| An appointment, limit, order, cancellation, request, approval, withdrawal, removal, issue, loss, write-off, return or destruction that meets its conditions takes effect. | Hiring, dismissing and registering work when they should, and signatories have a quota. |
+| A valid list of approvals is accepted, and changes just those requests. | A bad list gets the right refusal, and saves nothing. |
+| A retirement that's due is refused only as `too_many_requests`. It changes no limit, withdraws just that pattern's open requests, and subtracts one list of holders from another correctly. | The right holders are on those lists, and it refuses just when the requests are too many. |
+| Removing a signatory, setting a limit and cancelling an order ask the store to save them even if it's full. | The store then does. These and a dismissal go through when their `Idempotency-Key` can't be remembered. |
+| An outsider who names a building or one of its records, in a path or in `POST /requests`, gets the same 404 as if it didn't exist. One who names it in an order or a list of approvals is refused. | That last refusal is the same 404, and no other reply depends on another building's keys. Timing is neither proved nor tested. |
+| A building's lists of signatories, patterns, requests and keys have no other building's rows. A search of its keys or requests has no other holder's, and no key is in both lists of holdings. | The lists and searches leave nothing out, and the holdings have just the keys that are out. The proofs of that stop at the indexes behind the searches and the holdings. |
+| A pattern's `unreturned` and `written_off` add up to the keys that count, and `written_off` is right. | The rest of each reply is right, including who may see `/buildings`, `/accounts` and the `/me` lists. |
 
-These rules are proved only because the code checks for them on every call, and would answer 500 if the check failed:
+**Four rules are checked on every call,** and their proofs rest on a check that would answer 500. A lapsed approval stays lapsed, the holdings have no other building's keys, a retired pattern gets no approval or key, and a retirement's new requests are for another of the building's patterns.
 
-- An approval stays lapsed, whoever is appointed later. Each appointment checks that no approval already has its id.
-- A building's holdings have no other building's keys.
-- A retired pattern gets no approval or key. Each of those checks that its request's pattern isn't retired, though it's proved that a retirement leaves no such request.
-- A retirement's new requests are for another pattern of the same building. That's proved of the owner's order, and checked again as it's carried out.
+**The proofs stop at the libraries,** and don't cover a call that panics. They trust the server library to sign callers in, to save its tables and to run changes one at a time, and the Unicode library to say which names are equivalent. So these are only tested:
 
-The proofs trust the server library for sign-in, for its tables and their saving, and for running changes one at a time. They leave it to the Unicode library to say which names are equivalent. They don't cover a call that panics. These are only tested:
+- Two locksmiths at once can't both take the last place, and the rules hold in other races, and through crashes, power cuts and a full disk.
+- Logging out or changing a password shuts out the old tokens or password.
+- A repeat with the same `Idempotency-Key` isn't made twice, and shows nothing to someone who has lost their part.
+- The right spellings are taken for one serial number or, in a search, one holder, and a blank name is refused.
 
-- Locksmiths who work at once; a removal, a dismissal or a lowered limit during an issue; the removal of a pattern or a building as something is added to it; a retirement during an issue, another retirement or a change to its order; a write-off during the key's return or another write-off; and crashes, power cuts and a full disk.
-- That the replies about someone's own building don't depend on another's keys, as through a count or an order. The tests compare what's sent, with and without a secret, to another building's people, a removed signatory, a dismissed locksmith and a caller who isn't signed in.
-- Who may see `GET /buildings` and `GET /accounts`, and that the `/me` lists have only the caller's own buildings.
-- That a change sent again under the same `Idempotency-Key` isn't made twice, and that someone who has lost their part can't have an old reply sent again. The library remembers each one for a day if it has room, and after that a repeat is a new change.
-- Signing in, that logging out ends a token, and that whoever can join can be given each part.
-- Changing a password, which the library does: that it takes the old one, slows guesses, and shuts out the old password and every earlier token, even with a login or another change under way, after a crash, or with the store full.
-- That hiring, dismissing, and registering a building or a pattern work when they should.
-- That "ab-1" and "AB-1" are one serial number, that a search finds a holder whatever the case, spacing, direction marks, other invisible characters or shape of apostrophe, and that a name that looks blank is refused.
-- The rest of what replies and lists contain, that a list leaves nothing out and has nothing that was removed, and the quota of signatories. test/issuing_at_full_size.stet has the built server issue 9,000 keys from 10,000 requests, 64 at a time, and then kills it. test/rekeying_at_full_size.stet has it rekey 10,000 holders twice, and write off all of their keys.
+The tests also compare the server with a plain model (src/model.tests), and the scripts in test/ run the built server with 10,000 requests and with a full store. To check it all, run `stet prove` and `stet test --scripts`.
