@@ -31,7 +31,7 @@
 - An approval doesn't reserve a place or expire, and can't be given again unless it has lapsed. Removing a signatory, or setting a limit below the number of keys that count against it, doesn't affect the keys that were already issued.
 - A withdrawn or declined request is deleted. One whose key was issued is kept, and can't be withdrawn.
 - A lost key can be written off whether or not its pattern is retired, and that changes no request. It can't be recorded as destroyed until it's returned, so one that's never found takes a place for good.
-- A returned key can be destroyed, but not reported lost. Recording the same step twice gets 409, and no step can be undone. To correct a key that was recorded by mistake, take it back and issue another under a new serial number.
+- A returned key can be destroyed, but not reported lost. Recording the same step of a key twice gets 409, and none can be undone. To correct a key that was recorded by mistake, take it back and issue another under a new serial number.
 
 ### Names and searches
 - One server is one shop, and its serial numbers and pattern codes are unique across all of its buildings. Each is 1 to 64 of A-Z, 0-9, "-" and ".", and doesn't start with ".". Case and the spaces around it are ignored, but "1-23" and "12-3" are different.

@@ -1,6 +1,6 @@
 // A locksmith shop's register of restricted keys. state.stet has the stored data, rules.stet has
-// what every change to it has to obey, and the other modules have the routes. NOTES.md lists what
-// must always hold.
+// what every change to it has to obey, and names.stet has the rules on names. Most other modules
+// have routes. NOTES.md lists what must always hold.
 
 import cores
 import settings
